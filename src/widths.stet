@@ -1,0 +1,156 @@
+// The limited table of widths, and how glyphs share its entries when there are too few.
+
+pub const max_width = 2_147_483_647
+pub const max_capacity = 256  // A glyph picks its entry with one byte.
+
+// A glyph's width, in font units.
+pub type Width = Int where 0 <= it <= max_width
+
+// The number of entries that a table may have.
+pub type Capacity = Int where 1 <= it <= max_capacity
+
+// `entry_of` has a position in `entries` for each glyph.
+pub data WidthTable { capacity: Capacity, entries: List<Width>, entry_of: List<u8> }
+  where entries.size <= capacity, every entry in entry_of { entry < entries.size }
+
+pub fn WidthTable.width(self, glyph: Size) -> Width { @entries[@entry_of[glyph]] }
+
+// Returns the table whose largest error is least. `wanted` has a width for each glyph.
+pub fn fit(wanted: [Width], capacity: Capacity) -> WidthTable {
+  claim result.capacity == capacity and result.entry_of.size == wanted.size
+
+  // If any table of this capacity keeps every width within some tolerance, so does this one.
+  claim every rival: List<Width>, tolerance: Width {
+    if rival.size <= capacity and covers(rival, wanted, tolerance) {
+      every glyph, width in wanted { (result.width(glyph) - width).abs() <= tolerance }
+    }
+  }
+
+  var ascending = wanted.sorted()
+  ascending.dedup()
+  least = least_tolerance(ascending, capacity)
+  prove every rival: List<Width>, tolerance: Width {
+    if covers(rival, wanted, tolerance) { covers(rival, ascending, tolerance) }
+  }
+
+  entries = cover(ascending, capacity, least) else panic("the least tolerance has a cover")
+  prove covers(entries, wanted, least)
+  entry_of = wanted.map(width => u8(nearest(entries, width)))
+  prove every glyph, width in wanted { (entries[entry_of[glyph]] - width).abs() <= least }
+  WidthTable { capacity, entries, entry_of }
+}
+
+// The furthest that any glyph's width in the table is from the one that was wanted.
+pub fn WidthTable.largest_error(self, wanted: [Width]) -> Int {
+  require wanted.size == @entry_of.size
+
+  claim every glyph, width in wanted { (@width(glyph) - width).abs() <= result }
+  claim result == 0 or any glyph, width in wanted { (@width(glyph) - width).abs() == result }
+
+  errors = List.filled_by(wanted.size, glyph => (@width(glyph) - wanted[glyph]).abs())
+  errors.max() else 0
+}
+
+// Whether each width is within `tolerance` of some entry.
+pub spec fn covers(entries: [Width], widths: [Width], tolerance: Int) -> Bool {
+  every width in widths {
+    any entry in entries { (entry - width).abs() <= tolerance }
+  }
+}
+
+fn nearest(entries: [Width], width: Width) -> Int {
+  claim 0 <= result < entries.size
+  claim every entry in entries { (entries[result] - width).abs() <= (entry - width).abs() }
+
+  entries.find_min_by(entry => (entry - width).abs()) else panic("every width is covered")
+}
+
+fn least_tolerance(ascending: [Width], capacity: Capacity) -> Width {
+  proved require ascending.is_sorted()
+
+  claim every rival: List<Width>, tolerance: Width {
+    if rival.size <= capacity and covers(rival, ascending, tolerance) { result <= tolerance }
+  }
+
+  var low = 0, high = max_width
+  while low < high {
+    invariant 0 <= low <= high <= max_width
+    invariant every rival: List<Width>, tolerance: Width {
+      if rival.size <= capacity and covers(rival, ascending, tolerance) { low <= tolerance }
+    }
+
+    middle = (low + high) / 2
+    if cover(ascending, capacity, middle) is none { low = middle + 1 } else { high = middle }
+  }
+
+  high
+}
+
+// Returns entries that have each width within `tolerance`, or none if too many are needed. Each
+// entry is the middle of the longest run of widths that it can serve. The merging stops as soon as
+// the remaining widths fit as they are.
+fn cover(ascending: [Width], capacity: Capacity, tolerance: Width) -> List<Width>? {
+  proved require ascending.is_sorted()
+
+  claim if result is some(found) {
+    found.size <= capacity and covers(found, ascending, tolerance)
+  }
+
+  claim if result is none {
+    every rival: List<Width> {
+      if covers(rival, ascending, tolerance) { rival.size > capacity }
+    }
+  }
+
+  var entries = List<Width>(), done = 0
+  spec var run_starts = List<Width>()
+  while entries.size + ascending.size - done > capacity {
+    invariant 0 <= done <= ascending.size and entries.size <= capacity
+    invariant covers(entries, ascending[..done], tolerance)
+    invariant run_starts.size == entries.size and are_apart(run_starts, tolerance)
+    invariant every start in run_starts { ascending.has(start) }
+    invariant if done < ascending.size {
+      every start in run_starts { start + 2 * tolerance < ascending[done] }
+    }
+
+    narrowest = ascending[done]
+    spec run_starts = run_starts + [narrowest]
+    if entries.size == capacity {
+      prove every rival: List<Width> {
+        if covers(rival, run_starts, tolerance) { rival.size > capacity }
+      } by {
+        each_needs_an_entry(run_starts, rival, tolerance)
+      }
+
+      return none
+    }
+
+    done = ascending.partition_point(width => width <= narrowest + 2 * tolerance)
+    entries.push((narrowest + ascending[done - 1]) / 2)
+  }
+
+  entries.extend(ascending[done..])
+  entries
+}
+
+// Whether the widths rise by so much that no two of them could share an entry.
+spec fn are_apart(widths: [Width], tolerance: Int) -> Bool {
+  every j in 0..widths.size {
+    every i in 0..j { widths[i] + 2 * tolerance < widths[j] }
+  }
+}
+
+proof fn each_needs_an_entry(widths: [Width], entries: [Width], tolerance: Int) {
+  require are_apart(widths, tolerance)
+
+  claim if covers(entries, widths, tolerance) { widths.size <= entries.size }
+
+  if covers(entries, widths, tolerance) {
+    pigeonhole_in_range(
+      widths,
+      width => entries.find_where(entry => (entry - width).abs() <= tolerance) else 0,
+      0,
+      entries.size,
+    )
+  }
+}

@@ -1,0 +1,32 @@
+fn fitted(wanted: List<Width>, capacity: Capacity) -> List<Width> {
+  widths = fit(wanted, capacity)
+  List.filled_by(wanted.size, glyph => widths.width(glyph))
+}
+
+test "widths that fit are kept, and equal ones take one entry" {
+  expect fitted([500, 278, 500, 0], 3) == [500, 278, 500, 0]
+  expect fitted([], 1) == []
+}
+
+test "widths that share an entry meet in the middle, rounded down" {
+  expect fitted([500, 278, 505], 2) == [502, 278, 502]
+  expect fit([500, 278, 505], 2).largest_error([500, 278, 505]) == 3
+}
+
+test "the merging stops once the rest fit" {
+  expect fitted([10, 12, 50, 52], 3) == [11, 11, 50, 52]
+}
+
+test "the narrowest and the widest can share" {
+  expect fit([0, max_width], 1).largest_error([0, max_width]) == 1 << 30
+}
+
+test "a full table uses its last entry" {
+  wanted: List<Width> = List.filled_by(257, at => Width(at * 10))
+  widths = fit(wanted, 256)
+  expect widths.entry_of[256] == 255 and widths.largest_error(wanted) == 5
+}
+
+test "a table of its own widths is the same table" (wanted: List<Width>, capacity: Capacity) {
+  expect fit(fitted(wanted, capacity), capacity) == fit(wanted, capacity)
+}
