@@ -4,7 +4,7 @@
 - **Should a gap still be adjusted across a break?** SPEC.md only forbids ligatures there. Kerns do
   apply, since the f and l of `Auf|lage` are just the letters that need one. Replacements that keep
   a letter count as ligatures, and don't apply.
-- **What about rules that end, but not in a lifetime?** A hundred rules that keep both letters can
+- **What about rules that end, but not in a lifetime?** Two hundred rules that keep letters can
   double a pair's work fifty times over, with no loop. A pair that takes more than 1,000,000
   replacements is rejected, with a message of its own. SPEC.md gives no such limit.
 - **How limited is the width table, and how short is a list?** The table has at most 256 entries, so

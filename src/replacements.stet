@@ -1,0 +1,113 @@
+// Rules that replace a pair of glyphs, and the check that they always come to an end.
+//
+// A word is read from left to right. After a replacement, reading resumes at the first glyph that
+// the replacement left there, and it never goes further back. So what becomes of a pair doesn't
+// depend on its neighbors, and checking each pair alone covers every word.
+import ./pairs { Glyph, Pair, PairTable }
+
+pub const max_steps = 1_000_000  // See the open question in NOTES.md.
+
+// Which of a pair's glyphs stay, on their own sides of the new one.
+pub table Keep | keeps_left: Bool | keeps_right: Bool {
+  neither      | false            | false
+  left         | true             | false
+  right        | false            | true
+  both         | true             | true
+}
+
+pub data Replacement { glyph: Glyph, keep: Keep }
+
+// Replacements that have passed `check`.
+pub type Replacements { pub readonly by_pair: PairTable<Replacement> }
+
+// Why replacements were rejected.
+pub type Endless =
+  | cycle(List<Pair>)  // Replacing each pair leads to the next, and the last leads to the first.
+  | runaway(Pair)      // This pair takes more than `max_steps` replacements.
+
+type Steps = Int where 0 <= it <= max_steps
+
+// A pair takes `steps` replacements in all, after which `last` meets the rest of the word.
+data Outcome { last: Glyph, steps: Steps }
+
+type Outcomes = Map<Pair, Outcome>
+type Progress = settled(Outcome) | needs(Pair) | too_many_steps
+
+pub fn check(take by_pair: PairTable<Replacement>) -> Replacements {
+  var known = Outcomes()
+  for left, list in by_pair.list_of {
+    for instruction in by_pair.lists[list] {
+      settle(by_pair, edit known, Pair { left, right: instruction.right })
+    }
+  }
+
+  Replacements { by_pair }
+}
+
+// Finds the outcome of `start`, and of the pairs that it leads to. The search keeps its own stack,
+// since one chain can pass through every rule of a font.
+fn settle(by_pair: PairTable<Replacement>, edit known: Outcomes, start: Pair) {
+  var path: List<Pair> = [start], depth_of = Map<Pair, Size>()
+  while path.last() is some(pair) {
+    depth_of[pair] = path.size - 1
+    match progress(by_pair, known, pair) {
+      :settled(found) => {
+        known[pair] = found
+        _ = path.pop()
+      }
+      :needs(next) => {
+        // A pair that has been visited and isn't settled is still on the path.
+        if depth_of.get(next) is some(depth) { fail Endless.cycle(path[depth..]) }
+        path.push(next)
+      }
+      :too_many_steps => fail Endless.runaway(pair)
+    }
+  }
+}
+
+// Works out a pair's outcome from those of the pairs that its replacement makes, if they're known.
+fn progress(by_pair: PairTable<Replacement>, known: Outcomes, pair: Pair) -> Progress {
+  replacement = by_pair.find(pair) else return :settled(Outcome { last: pair.right, steps: 0 })
+  var last = replacement.glyph, steps = 1
+  if replacement.keep.keeps_left {
+    next = Pair { left: pair.left, right: last }
+    inner = outcome(by_pair, known, next) else return :needs(next)
+    last = inner.last
+    steps += inner.steps
+  }
+
+  if replacement.keep.keeps_right {
+    next = Pair { left: last, right: pair.right }
+    inner = outcome(by_pair, known, next) else return :needs(next)
+    last = inner.last
+    steps += inner.steps
+  }
+
+  if steps > max_steps { :too_many_steps } else { :settled(Outcome { last, steps }) }
+}
+
+fn outcome(by_pair: PairTable<Replacement>, known: Outcomes, pair: Pair) -> Outcome? {
+  if by_pair.find(pair) is none { Outcome { last: pair.right, steps: 0 } } else { known.get(pair) }
+}
+
+// Returns the glyphs that a run of letters becomes, if it has no break in it.
+pub fn Replacements.apply(self, letters: [Glyph]) -> List<Glyph> {
+  var done = List<Glyph>(), pending = letters.reversed()
+  var left = pending.pop() else return []
+  while pending.pop() is some(right) {
+    if @by_pair.find(Pair { left, right }) is some(replacement) {
+      if replacement.keep.keeps_right { pending.push(right) }
+      if replacement.keep.keeps_left {
+        pending.push(replacement.glyph)
+      } else {
+        left = replacement.glyph
+      }
+    } else {
+      done.push(left)
+      left = right
+    }
+  }
+
+  done.push(left)
+  done
+}
