@@ -17,8 +17,13 @@ pub table Keep | keeps_left: Bool | keeps_right: Bool {
 
 pub data Replacement { glyph: Glyph, keep: Keep }
 
-// Replacements that have passed `check`.
-pub type Replacements { pub readonly by_pair: PairTable<Replacement> }
+// Replacements that have passed `check`. The outcomes that it found are the proof that `apply`
+// ends.
+pub type Replacements { pub readonly by_pair: PairTable<Replacement>, known: ProofOnly<Outcomes> }
+  claim are_consistent(@by_pair, @known)
+  claim every pair: Pair {
+    if @by_pair.find(pair) is not none { @known.has(pair) }
+  }
 
 // Why replacements were rejected.
 pub type Endless =
@@ -34,21 +39,50 @@ type Outcomes = Map<Pair, Outcome>
 type Progress = settled(Outcome) | needs(Pair) | too_many_steps
 
 pub fn check(take by_pair: PairTable<Replacement>) -> Replacements {
+  claim if succeeds { result.by_pair == old by_pair }
+
   var known = Outcomes()
   for left, list in by_pair.list_of {
-    for instruction in by_pair.lists[list] {
+    invariant are_consistent(by_pair, known)
+    invariant every pair: Pair {
+      if pair.left < left and by_pair.find(pair) is not none { known.has(pair) }
+    }
+
+    for at, instruction in by_pair.lists[list] {
+      invariant are_consistent(by_pair, known)
+      invariant every pair: Pair {
+        if pair.left < left and by_pair.find(pair) is not none { known.has(pair) }
+      }
+
+      invariant every earlier in by_pair.lists[list][..at] {
+        known.has(Pair { left, right: earlier.right })
+      }
+
       settle(by_pair, edit known, Pair { left, right: instruction.right })
     }
   }
 
-  Replacements { by_pair }
+  Replacements { by_pair, known: proof_only(known) }
 }
 
 // Finds the outcome of `start`, and of the pairs that it leads to. The search keeps its own stack,
 // since one chain can pass through every rule of a font.
 fn settle(by_pair: PairTable<Replacement>, edit known: Outcomes, start: Pair) {
+  proved require are_consistent(by_pair, known)
+
+  claim if succeeds { are_consistent(by_pair, known) and known.has(start) }
+  claim every pair: Pair {
+    if (old known).has(pair) { known.has(pair) }
+  }
+
   var path: List<Pair> = [start], depth_of = Map<Pair, Size>()
   while path.last() is some(pair) {
+    invariant are_consistent(by_pair, known)
+    invariant known.has(start) or path.first() == start
+    invariant every other: Pair {
+      if (old known).has(other) { known.has(other) }
+    }
+
     depth_of[pair] = path.size - 1
     match progress(by_pair, known, pair) {
       :settled(found) => {
@@ -92,9 +126,17 @@ fn outcome(by_pair: PairTable<Replacement>, known: Outcomes, pair: Pair) -> Outc
 
 // Returns the glyphs that a run of letters becomes, if it has no break in it.
 pub fn Replacements.apply(self, letters: [Glyph]) -> List<Glyph> {
+  claim terminates
+  claim if letters.size <= 1 { result == letters }
+
   var done = List<Glyph>(), pending = letters.reversed()
   var left = pending.pop() else return []
   while pending.pop() is some(right) {
+    decreases work_left(@by_pair, @known, left, pending)
+    invariant if letters.size == 1 {
+      done.is_empty() and pending.is_empty() and left == letters[0]
+    }
+
     if @by_pair.find(Pair { left, right }) is some(replacement) {
       if replacement.keep.keeps_right { pending.push(right) }
       if replacement.keep.keeps_left {
@@ -110,4 +152,25 @@ pub fn Replacements.apply(self, letters: [Glyph]) -> List<Glyph> {
 
   done.push(left)
   done
+}
+
+// Whether each known outcome follows from the others.
+spec fn are_consistent(by_pair: PairTable<Replacement>, known: Outcomes) -> Bool {
+  every pair: Pair {
+    if known.get(pair) is some(found) { progress(by_pair, known, pair) == :settled(found) }
+  }
+}
+
+// A bound on the number of times that the loop in `apply` has still to run.
+spec fn work_left(
+  by_pair: PairTable<Replacement>,
+  known: Outcomes,
+  left: Glyph,
+  pending: [Glyph],
+) -> Int {
+  claim result >= 0
+
+  right = pending.last() else return 0
+  next = outcome(by_pair, known, Pair { left, right }) else return 0
+  1 + 2 * next.steps + work_left(by_pair, known, next.last, pending[..pending.size - 1])
 }
