@@ -1,0 +1,114 @@
+// Reads the text that a typesetter writes. README.md describes it.
+import unicode
+import ./names { Name }
+import ./pairs { Glyph, Rule }
+import ./replacements { Keep, Replacement }
+import ./widths { Capacity, Width }
+
+// The font units that a kern adds between two glyphs.
+pub type Gap = i32
+
+pub data Source {
+  capacity: Capacity? = none,
+  names: List<Name> = [],
+  widths: List<Width> = [],
+  replacements: List<Located<Replacement>> = [],
+  kerns: List<Located<Gap>> = [],
+}
+
+pub data Located<A> { line: Int, rule: Rule<A> }
+
+// Something that the typesetter has to mend.
+pub data Mistake { line: Int, message: Text }
+
+type Reader { line: Int = 0, glyph_of: Map<Name, Glyph> = Map(), source: Source = Source {} }
+
+pub fn parse(text: Str) -> Source {
+  var reader = Reader {}
+  for line in text.trim_prefix("\u{feff}").lines() {
+    reader.line += 1
+    (statement, _comment) = line.cut_text("//")
+    reader.read_statement(unicode.words(statement))
+  }
+
+  reader.source
+}
+
+fn Reader.read_statement(edit self, words: [Str]) {
+  keyword = words.first() else return
+  match keyword {
+    "width-table" => @read_capacity(words[1..])
+    "glyph" => @read_glyph(words[1..])
+    "replace" => @read_replacement(words[1..])
+    "kern" => @read_kern(words[1..])
+    else => fail @mistake("expected glyph, replace, kern or width-table, but found \"{keyword}\"")
+  }
+}
+
+fn Reader.read_capacity(edit self, words: [Str]) {
+  [entries] = words else fail @mistake("expected: width-table ENTRIES")
+  if @source.capacity is not none { fail @mistake("the width table's size was already given") }
+  @source.capacity = Capacity(@number(entries, "the table's size", 1, widths.max_capacity))
+}
+
+fn Reader.read_glyph(edit self, words: [Str]) {
+  [spelling, width] = words else fail @mistake("expected: glyph NAME WIDTH")
+  name = @name(spelling)
+  if @glyph_of.has(name) { fail @mistake("the glyph \"{name}\" was already declared") }
+  @glyph_of[name] = @source.names.size
+  @source.widths.push(@number(width, "a width", 0, widths.max_width))
+  @source.names.push(name)
+}
+
+fn Reader.read_replacement(edit self, words: [Str]) {
+  usage = "expected: replace LEFT... and RIGHT... with NAME [keeping left|right|both]"
+  (lefts, rights, rest) = split_rule(words, "with") else fail @mistake(usage)
+  keep: Keep = match rest {
+    [_] => :neither
+    [_, "keeping", kept] => Keep.from_name(kept) else fail @mistake(usage)
+    else => fail @mistake(usage)
+  }
+
+  @source.replacements.push(@rule(lefts, rights, Replacement { glyph: @glyph(rest[0]), keep }))
+}
+
+fn Reader.read_kern(edit self, words: [Str]) {
+  some((lefts, rights, [units])) =
+    split_rule(words, "by") else fail @mistake("expected: kern LEFT... and RIGHT... by UNITS")
+  gap = i32(@number(units, "a kern", i32.min_value(), i32.max_value()))
+  @source.kerns.push(@rule(lefts, rights, gap))
+}
+
+// Splits "LEFT... and RIGHT... `ending` REST..." into its three lists.
+fn split_rule(words: [Str], ending: Str) -> ([Str], [Str], [Str])? {
+  middle = try words.find("and")
+  end = try words.find(ending)
+  if middle == 0 or end <= middle + 1 { return none }
+  (words[..middle], words[middle + 1..end], words[end + 1..])
+}
+
+fn Reader.rule<A: Plain>(self, lefts: [Str], rights: [Str], action: A) -> Located<A> {
+  rule = Rule {
+    lefts: lefts.map(left => @glyph(left)),
+    rights: rights.map(right => @glyph(right)),
+    action,
+  }
+
+  Located { line: @line, rule }
+}
+
+fn Reader.glyph(self, spelling: Str) -> Glyph {
+  name = @name(spelling)
+  @glyph_of.get(name) else fail @mistake("the glyph \"{name}\" isn't declared above this line")
+}
+
+fn Reader.name(self, spelling: Str) -> Name {
+  names.parse(spelling) else fail @mistake("\"{spelling}\" can't be a glyph's name")
+}
+
+fn Reader.number(self, word: Str, what: Str, low: Int, high: Int) -> Int {
+  if word.to_int() is some(number) and low <= number <= high { return number }
+  fail @mistake("{what} is a whole number from {low} to {high}, but found \"{word}\"")
+}
+
+fn Reader.mistake(self, message: Str) -> Mistake { Mistake { line: @line, message } }
