@@ -1,12 +1,10 @@
 // Reads the text that a typesetter writes. README.md describes it.
 import unicode
+import ./font { Gap }
 import ./names { Name }
 import ./pairs { Glyph, Rule }
 import ./replacements { Keep, Replacement }
 import ./widths { Capacity, Width }
-
-// The font units that a kern adds between two glyphs.
-pub type Gap = i32
 
 pub data Source {
   capacity: Capacity? = none,

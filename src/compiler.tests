@@ -1,0 +1,62 @@
+const glyphs = "glyph a 500\nglyph b 507\nglyph c 300\nglyph d 302\n"
+
+fn compiled(rules: Str) -> Compiled { compile(source.parse("{glyphs}{rules}")) }
+
+test "the error grows as the width table shrinks" {
+  errors = [4, 3, 2, 1].map(entries => compiled("width-table {entries}").largest_error)
+  expect errors == [0, 1, 4, 104]
+}
+
+test "a pair may have a replacement and a kern, but not two of either" {
+  _ = compiled("replace a and b with c\nkern a and b by 5")
+  expect compiled("kern a b and c by 5\nkern b and d c by 5") fails Mistake {
+    line: 6,
+    message: `"b c" already has a kern, on line 5`,
+  }
+
+  expect compiled("replace a a and b with c") fails Mistake {
+    line: 5,
+    message: `"a b" already has a replacement, on line 5`,
+  }
+}
+
+fn mistake_in(rules: Str) -> Mistake? {
+  _ = compiled(rules) catch mistake { return mistake }
+  none
+}
+
+test "a rule that remakes its own pair is a loop" {
+  message = """
+    "a b" would be replaced forever:
+      line 5: "a b" becomes "a a b", which leads to "a b" again
+    """
+  expect mistake_in("replace a and b with a keeping both") == Mistake { line: 5, message }
+}
+
+test "a loop is followed through a ligature that forms on the way" {
+  rules = """
+    replace a and b with c keeping both
+    replace a and c with d
+    replace d and b with a keeping right
+    """
+  message = """
+    "a b" would be replaced forever:
+      line 5: "a b" becomes "a c b", which leads to "d b"
+      line 7: "d b" becomes "a b", which leads to "a b" again
+    """
+  expect mistake_in(rules) == Mistake { line: 5, message }
+}
+
+test "rules that run away aren't called a loop" {
+  var rules = "glyph g0 1\nreplace a and g0 with b\n"
+  for n in 1..=50 {
+    rules.add("glyph g{n} 1\nglyph h{n} 1\n")
+    rules.add("replace a and g{n} with g{n - 1} keeping both\n")
+    rules.add("replace b and g{n} with h{n} keeping left\n")
+    rules.add("replace b and h{n} with a keeping right\n")
+    rules.add("replace a and h{n} with g{n - 1} keeping left\n")
+  }
+
+  message = `"a g18" would take more than 1,000,000 replacements to set`
+  expect mistake_in(rules) == Mistake { line: 111, message }
+}
