@@ -1,0 +1,54 @@
+import ./compiler
+import ./source
+
+const press: Str = embed "../examples/press.lig"
+
+fn font_of(text: Str) -> Font { compiler.compile(source.parse(text)).font }
+
+fn shapes(face: Font, word: Str) -> Text {
+  spell(face.names, set(face, split(word, alphabet(face))).map(placed => placed.glyph))
+}
+
+test "ligatures form, but not across a break" {
+  face = font_of(press)
+  expect shapes(face, "office") == "o ffi c e"
+  expect shapes(face, "Auflage") == "A u fl a g e" and shapes(face, "Auf|lage") == "A u f l a g e"
+  expect shapes(face, "f|fi") == "f fi" and shapes(face, "ff|i") == "ff i"
+  expect shapes(face, "|f||i|") == "f i" and shapes(face, "|") == "" and shapes(face, "") == ""
+}
+
+test "a break also stops the replacements that keep a letter" {
+  face = font_of(press)
+  expect shapes(face, "fjQuct") == "f.short j Q u.low c arc t"
+  expect shapes(face, "f|jQ|uc|t") == "f j Q u c t"
+}
+
+type Letter = f | i | l | c | t | j
+
+test "a compound has the shapes of its two words" (first: List<Letter>, second: List<Letter>) {
+  face = font_of(press)
+  head = first.map(letter => letter.name).join("")
+  tail = second.map(letter => letter.name).join("")
+  expect shapes(face, "{head}|{tail}") == "{shapes(face, head)} {shapes(face, tail)}".trim()
+}
+
+test "a backslash makes a letter of a bar or a backslash" {
+  face = font_of("glyph | 1\nglyph \\ 1\nglyph a 1")
+  expect shapes(face, `a\|\\|a`) == `a | \ a`
+  expect shapes(face, each(`\a`, `a\`)) fails BadWord.bad_escape
+  expect shapes(face, "ab") fails BadWord.missing_letter('b')
+}
+
+test "gaps are between the finished shapes, even across a break" {
+  face = font_of(press + "kern A and f by -1\nkern A and fi by -2\n")
+  expected = """
+    Afif|l: A fi f l = 1913
+      shape  width  gap
+      A        722   -2
+      fi       556
+      f        333  +25
+      l        279
+
+    """
+  expect describe(face, "Afif|l", set(face, split("Afif|l", alphabet(face)))) == expected
+}
