@@ -7,7 +7,7 @@ import ./pairs { Glyph, Pair, PairTable }
 
 pub const max_steps = 1_000_000  // See the open question in NOTES.md.
 
-// Which of a pair's glyphs stay, on their own sides of the new one.
+// Which of a pair's glyphs stay, on their own sides of the new one. A file stores the row number.
 pub table Keep | keeps_left: Bool | keeps_right: Bool {
   neither      | false            | false
   left         | true             | false

@@ -1,0 +1,91 @@
+import ./compiler
+import ./setting
+import ./source
+
+const press: Str = embed "../examples/press.lig"
+
+fn file_of(text: Str) -> List<u8> { encode(compiler.compile(source.parse(text)).font) }
+
+fn with_checksum(take contents: List<u8>) -> List<u8> {
+  contents.put_be32(crc.crc32(0, contents))
+  contents
+}
+
+// The parts of a file of two glyphs, worked by hand from FORMAT.md.
+data Layout {
+  header: List<u8> = ['L', 'I', 'G', 'M', 1],
+  glyphs: List<u8> = [2, 1, 'f', 2, 'f', 'f'],
+  widths: List<u8> = [4, 2, 100, 0xac, 2, 0, 1],
+  replacements: List<u8> = [2, 1, 0, 6, 0, 0, 1],
+  kerns: List<u8> = [1, 2, 0, 5, 1, 5, 0, 0],
+}
+
+fn Layout.file(self) -> List<u8> {
+  with_checksum(@header + @glyphs + @widths + @replacements + @kerns)
+}
+
+test "the format, worked by hand" {
+  text = """
+    width-table 4
+    glyph f 100
+    glyph ff 300
+    replace f and f with ff keeping right
+    kern f ff and ff f by -3
+    """
+  expect file_of(text) == Layout {}.file()
+  expect encode(decode(Layout {}.file())) == Layout {}.file()
+}
+
+test "tables that break the format are refused, despite a good checksum" {
+  layout = each(
+    Layout { glyphs: [2, 1, 'f', 1, 'f'] },
+    Layout { glyphs: [2, 1, 'f', 0] },
+    Layout { glyphs: [2, 1, 'f', 1, 0xff] },
+    Layout { glyphs: [0xff, 0xff, 0xff, 0xff, 0xff, 1] },
+    Layout { widths: [1, 2, 100, 101, 0, 1] },
+    Layout { widths: [4, 2, 100, 101, 0, 2] },
+    Layout { widths: [4, 1, 0x80, 0x80, 0x80, 0x80, 8, 0, 0] },
+    Layout { replacements: [1, 1, 0, 8, 0, 0] },
+    Layout { replacements: [1, 1, 2, 4, 0, 0] },
+    Layout { replacements: [1, 0, 0, 1] },
+    Layout { kerns: [1, 2, 1, 5, 0, 5, 0, 0] },
+    Layout { kerns: [1, 2, 0, 5, 0, 5, 0, 0] },
+    Layout { kerns: [1, 1, 0, 0x80, 0x80, 0x80, 0x80, 16, 0, 0] },
+    Layout { kerns: [1, 0, 0] },
+    Layout { kerns: [1, 0, 0, 0, 0] },
+  )
+  expect decode(layout.file()) fails :malformed
+}
+
+test "a loop, another version and another kind of file are refused" {
+  expect decode(Layout { replacements: [1, 1, 0, 1, 0, 0] }.file()) fails :endless
+  expect decode(Layout { header: ['L', 'I', 'G', 'M', 2] }.file()) fails :unknown_version
+  expect decode(press) fails :not_metrics
+}
+
+test "a file that's cut short or has any bit flipped is refused" {
+  file = file_of(press)
+  for at in 0..file.size {
+    expect decode(file[..at]) fails _
+    for bit in 0..8 {
+      var damaged = copy file
+      damaged[at] ^= u8(1 << bit)
+      expect decode(damaged) fails _
+    }
+  }
+}
+
+test "an altered file with a new checksum is refused, or can set every pair" (
+  position: u16,
+  byte: u8,
+) {
+  var contents = file_of(press)
+  contents.truncate(contents.size - checksum_size)
+  contents[Int(position) % contents.size] = byte
+  face = decode(with_checksum(contents)) catch _ { return }
+  for left in 0..face.names.size {
+    for right in 0..face.names.size {
+      expect setting.set(face, [[left, right]]).all(placed => placed.glyph < face.names.size)
+    }
+  }
+}
