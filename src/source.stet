@@ -21,10 +21,11 @@ pub data Mistake { line: Int, message: Text }
 
 type Reader { line: Int = 0, glyph_of: Map<Name, Glyph> = Map(), source: Source = Source {} }
 
-pub fn parse(text: Str) -> Source {
+pub fn parse(file: [u8]) -> Source {
   var reader = Reader {}
-  for line in text.trim_prefix("\u{feff}").lines() {
+  for bytes in (file.strip_prefix("\u{feff}") else file).split('\n') {
     reader.line += 1
+    line = bytes.utf8() else fail reader.mistake("this line isn't UTF-8 text")
     (statement, _comment) = line.cut_text("//")
     reader.read_statement(unicode.words(statement))
   }

@@ -56,3 +56,11 @@ test "a mistake is reported with its line" {
 test "the table's size is only given once" {
   expect parse("width-table 4\nwidth-table 4") fails Mistake { line: 2, .. }
 }
+
+test "a letter saved as Latin-1 is reported with its line" {
+  latin_1: List<u8> = [0xe9]
+  expect parse(concat(["glyph e 444\nglyph ", latin_1, " 444"])) fails Mistake {
+    line: 2,
+    message: "this line isn't UTF-8 text",
+  }
+}
