@@ -14,19 +14,23 @@ pub fn describe(compiled: Compiled, wanted: [Width], file_size: Size) -> Text {
     }
   }
 
+  entries = "{face.widths.entries.size} of {face.widths.capacity} table entries"
   """
-    {face.names.size.with_noun("glyph", "glyphs")} in {file_size} bytes
+    {counted(face.names.size, "glyph")} in {file_size} bytes
     replacements: {describe_lists(face.replacements.by_pair)}
     kerns: {describe_lists(face.kerns)}
-    widths: {Set.of(wanted).size} different, in {face.widths.entries.size} of {face.widths.capacity} table entries
-    largest width error: {compiled.largest_error.with_noun("font unit", "font units")}
+    widths: {Set.of(wanted).size} different, in {entries}
+    largest width error: {counted(compiled.largest_error, "font unit")}
     {unicode.format_table(changes, [:left, :left, :right, :left, :right])}
     """
 }
 
 fn describe_lists<A>(by_pair: PairTable<A>) -> Text {
-  pair_count = by_pair.list_of.sum(list => by_pair.lists[list].size).with_noun("pair", "pairs")
-  instructions = by_pair.lists.sum(list => list.size).with_noun("instruction", "instructions")
-  lists = by_pair.lists.count(list => not list.is_empty()).with_noun("list", "lists")
+  pair_count = counted(by_pair.list_of.sum(list => by_pair.lists[list].size), "pair")
+  instructions = counted(by_pair.lists.sum(list => list.size), "instruction")
+  lists = counted(by_pair.lists.count(list => not list.is_empty()), "list")
   "{pair_count}, as {instructions} in {lists}"
 }
+
+// Unlike `with_noun`, this adds no commas, so that numbers look as they do in a source.
+fn counted(number: Int, noun: Str) -> Text { "{number} {noun}{if number == 1 { "" } else { "s" }}" }
