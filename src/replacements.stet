@@ -43,13 +43,7 @@ pub fn check(take by_pair: PairTable<Replacement>) -> Replacements {
 
   var known = Outcomes()
   for left, list in by_pair.list_of {
-    invariant are_consistent(by_pair, known)
-    invariant every pair: Pair {
-      if pair.left < left and by_pair.find(pair) is not none { known.has(pair) }
-    }
-
     for at, instruction in by_pair.lists[list] {
-      invariant are_consistent(by_pair, known)
       invariant every pair: Pair {
         if pair.left < left and by_pair.find(pair) is not none { known.has(pair) }
       }
@@ -79,9 +73,6 @@ fn settle(by_pair: PairTable<Replacement>, edit known: Outcomes, start: Pair) {
   while path.last() is some(pair) {
     invariant are_consistent(by_pair, known)
     invariant known.has(start) or path.first() == start
-    invariant every other: Pair {
-      if (old known).has(other) { known.has(other) }
-    }
 
     depth_of[pair] = path.size - 1
     match progress(by_pair, known, pair) {

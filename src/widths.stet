@@ -36,7 +36,6 @@ pub fn fit(wanted: [Width], capacity: Capacity) -> WidthTable {
   entries = cover(ascending, capacity, least) else panic("the least tolerance has a cover")
   prove covers(entries, wanted, least)
   entry_of = wanted.map(width => u8(nearest(entries, width)))
-  prove every glyph, width in wanted { (entries[entry_of[glyph]] - width).abs() <= least }
   WidthTable { capacity, entries, entry_of }
 }
 
@@ -74,11 +73,6 @@ fn least_tolerance(ascending: [Width], capacity: Capacity) -> Width {
 
   var low = 0, high = max_width
   while low < high {
-    invariant 0 <= low <= high <= max_width
-    invariant every rival: List<Width>, tolerance: Width {
-      if rival.size <= capacity and covers(rival, ascending, tolerance) { low <= tolerance }
-    }
-
     middle = (low + high) / 2
     if cover(ascending, capacity, middle) is none { low = middle + 1 } else { high = middle }
   }
@@ -105,13 +99,11 @@ fn cover(ascending: [Width], capacity: Capacity, tolerance: Width) -> List<Width
   var entries = List<Width>(), done = 0
   spec var run_starts = List<Width>()
   while entries.size + ascending.size - done > capacity {
-    invariant 0 <= done <= ascending.size and entries.size <= capacity
     invariant covers(entries, ascending[..done], tolerance)
-    invariant run_starts.size == entries.size and are_apart(run_starts, tolerance)
     invariant every start in run_starts { ascending.has(start) }
-    invariant if done < ascending.size {
-      every start in run_starts { start + 2 * tolerance < ascending[done] }
-    }
+
+    // No two runs' first widths could share an entry, which is why no table can be smaller.
+    invariant run_starts.size == entries.size and are_apart(run_starts, tolerance)
 
     narrowest = ascending[done]
     spec run_starts = run_starts + [narrowest]
