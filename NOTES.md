@@ -19,4 +19,21 @@
    have done better.
 4. Sharing an instruction list never gives a letter a rule that I didn't write, or loses one.
 5. If I decompile a file and compile it again, I get the same file.
-6. A damaged file is refused, and a compile that fails leaves my files as they were.
+6. A damaged file is refused. Rejected rules leave my files as they were, and a compile never leaves
+   half of a file.
+
+## Other rules
+- A pair may have one replacement and one kern. A second of either is a mistake, even if it says the
+  same thing or the first came from a group.
+- Only the first mistake or loop in a source is reported. A loop is rejected even if no word could
+  reach it.
+- A width is from 0 to 2^31 - 1, and a kern from -2^31 to 2^31 - 1. Kerns are never rounded.
+- Widths that share an entry get the middle of their range, rounded down. Merging starts at the
+  narrowest, and stops once the rest fit. A width of 0 may be merged like any other.
+- Decompiling gives the widths that the file holds, and not the ones that were first written.
+- `keeping neither` means the same as no `keeping`.
+- Letters are matched by code point, so é and e with a combining accent are different.
+- If a word has a letter that the font lacks, `set` prints none of the words.
+- `compile` replaces an existing output, unless that is its own source.
+- Checking for loops takes about 50 bytes of memory for each pair that has a replacement, even if
+  their lists are shared. One `replace` with 3,000 glyphs on each side takes about 500 MB.
