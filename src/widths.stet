@@ -105,6 +105,11 @@ fn cover(ascending: [Width], capacity: Capacity, tolerance: Width) -> List<Width
     // No two runs' first widths could share an entry, which is why no table can be smaller.
     invariant run_starts.size == entries.size and are_apart(run_starts, tolerance)
 
+    // That stays so because each run takes all the widths that it can reach.
+    invariant 0 <= done <= ascending.size and every start in run_starts {
+      done == ascending.size or start + 2 * tolerance < ascending[done]
+    }
+
     narrowest = ascending[done]
     spec run_starts = run_starts + [narrowest]
     if entries.size == capacity {
