@@ -3,6 +3,8 @@ import server/scenarios {
   CommandResult, check_all_or_nothing, check_concurrent, read_file, read_file_bytes, run_command,
   write_file,
 }
+import shlex
+import ./model { Draft, Glyph, Glyphs, Line, Word }
 
 const press: Str = embed "../examples/press.lig"
 const looping = """
@@ -112,4 +114,90 @@ test "whatever fails, the metrics file is the old one or the new one" with scena
 
 test "a file can be read while it's being compiled" with scenarios {
   with_press(() => check_concurrent("compile tiny.lig -o press.lgm", "decompile press.lgm"))
+}
+
+// ## Drawn sources, from their text to all that's printed
+
+type Lines = List<Line> where it.size <= 24
+type SampleWords = List<Word> where it.size <= 4
+
+fn compile_draft(draft: Draft) -> CommandResult {
+  write_file("drawn.lig", draft.text())
+  run_command("compile drawn.lig -o drawn.lgm")
+}
+
+// Returns the lines that aren't blank, without the spaces that line up their columns.
+fn unaligned(text: Str) -> List<Text> {
+  text.lines().map(line => line.words().list().join(" ")).filter(line => line != "")
+}
+
+fn every_pair() -> List<(Glyph, Glyph)> {
+  Glyph.all.flat_map(left => Glyph.all.map(right => (left, right)))
+}
+
+// Checks what `compile` printed, and returns the widths that it says the file has.
+fn expect_true_report(draft: Draft, printed: Str) -> Map<Text, Int> {
+  lines = unaligned(printed)
+  declared = draft.declared()
+  expect lines[0] == "{declared.size} glyphs in {read_file_bytes("drawn.lgm")?.size else 0} bytes"
+
+  replaced = every_pair().count(((left, right)) => draft.replacement(left, right) is not none)
+  kerned = every_pair().count(((left, right)) => draft.kern(left, right) is not none)
+  expect lines[1].starts_with("replacements: {replaced} pair")
+  expect lines[2].starts_with("kerns: {kerned} pair")
+
+  var stored = Map.of_pairs(declared)
+  for line in lines[5..] {
+    [name, was, "->", now] = line.words().list() else panic("this isn't a change: {line}")
+    expect was.to_int() == stored[name] and now != was
+    stored[name] = now.to_int() else panic("this isn't a width: {now}")
+  }
+
+  error = declared.map(((name, width)) => (stored[name] - width).abs()).max() else 0
+  expect error == draft.least_error()
+  expect lines[4] == "largest width error: {error} font unit{if error == 1 { "" } else { "s" }}"
+
+  different = Set.of(declared.map(glyph => glyph.1)).size
+  used = Set.of(stored.values()).size
+  expect used <= draft.glyphs.entries
+  expect lines[3]
+    == "widths: {different} different, in {used} of {draft.glyphs.entries} table entries"
+  stored
+}
+
+// Checks that `set` prints the model's shapes, widths, gaps and totals.
+fn expect_true_samples(draft: Draft, stored: Map<Text, Int>, words: [Word]) {
+  typed = words.map(model.typed)
+  set = run_command("set drawn.lgm -- {shlex.join(typed)}")
+  expect set.exit_code == 0 and set.stderr == ""
+  expect unaligned(set.stdout) == words.flat_map(word => draft.sample(word, stored))
+}
+
+// Most drawn sources would be refused, so each line that would cause that is left out.
+test "a drawn source gives the model's shapes, widths and error, through its file" (
+  glyphs: Glyphs,
+  lines: Lines,
+  words: SampleWords,
+) with scenarios {
+  set_time_limit(120s)
+  scenarios.run(main, autostart: false, () => {
+    var draft = Draft { glyphs }
+    for line in lines {
+      draft.lines.push(line)
+      if compile_draft(draft).exit_code != 0 { _ = draft.lines.pop() }
+    }
+
+    compiled = compile_draft(draft)
+    expect compiled.exit_code == 0 and compiled.stderr == ""
+    stored = expect_true_report(draft, compiled.stdout)
+
+    // Each pair is set with a break and without one, so no rule depends on a lucky word.
+    var samples = copy words
+    for (left, right) in every_pair() {
+      samples.push([:letter(left), :letter(right)])
+      samples.push([:letter(left), :mark, :letter(right)])
+    }
+
+    expect_true_samples(draft, stored, samples)
+  })
 }
