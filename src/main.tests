@@ -4,7 +4,7 @@ import server/scenarios {
   write_file,
 }
 import shlex
-import ./model { Draft, Glyph, Glyphs, Line, Word }
+import ./model { Draft, Glyph, Glyphs, Group, Line, Word, spell }
 
 const press: Str = embed "../examples/press.lig"
 const looping = """
@@ -173,7 +173,84 @@ fn expect_true_samples(draft: Draft, stored: Map<Text, Int>, words: [Word]) {
   expect unaligned(set.stdout) == words.flat_map(word => draft.sample(word, stored))
 }
 
-// Most drawn sources would be refused, so each line that would cause that is left out.
+// Checks that a loop is real: each step is its line's rule, and setting its pair meets the next.
+fn expect_real_loop(draft: Draft, stderr: Str) {
+  pairs = stderr.lines()[1..].map(step => {
+    names = step.split('"').list()[1].words().list()
+    (model.glyph_named(names[0]), model.glyph_named(names[1]))
+  })
+
+  expect pairs.size > 0 and Set.of(pairs).size == pairs.size
+  var expected = ""
+  for step, (left, right) in pairs {
+    next = pairs[(step + 1) % pairs.size]
+    expect draft.leads_to((left, right), next)
+
+    (at, made) = draft.replacement(left, right) else panic("no rule for step {step}")
+    line = draft.line_number(at)
+    pair = spell([left, right])
+    if step == 0 {
+      expected.add("ligc: drawn.lig:{line}: \"{pair}\" would be replaced forever:")
+    }
+
+    expected.add("\n  line {line}: \"{pair}\" becomes \"{spell(made)}\"")
+    expected.add(", which leads to \"{spell([next.0, next.1])}\"")
+  }
+
+  expect stderr == "{expected} again\n"
+}
+
+// Returns each message that could be shown if the last line repeats a pair.
+fn conflict_messages(draft: Draft) -> List<Text> {
+  last = draft.lines.size - 1
+  alone = Draft { glyphs: draft.glyphs, lines: [draft.lines[last]] }
+  var messages = List<Text>()
+  for (left, right) in every_pair() {
+    start = "ligc: drawn.lig:{draft.line_number(last)}: \"{spell([left, right])}\" already has a"
+    if alone.replacement(left, right) is not none
+        and draft.replacement(left, right) is some((at, _))
+        and at < last {
+      messages.push("{start} replacement, on line {draft.line_number(at)}\n")
+    }
+
+    if alone.kern(left, right) is not none
+        and draft.kern(left, right) is some((at, _))
+        and at < last {
+      messages.push("{start} kern, on line {draft.line_number(at)}\n")
+    }
+  }
+
+  messages
+}
+
+// Adds the lines one by one. Each has to be accepted unless it repeats a pair or makes a loop, and
+// is then left out, so that the draft goes on growing.
+fn accepted_draft(glyphs: Glyphs, lines: [Line]) -> Draft {
+  var draft = Draft { glyphs }
+  for line in lines {
+    draft.lines.push(line)
+    before = read_file_bytes("drawn.lgm")
+    compiled = compile_draft(draft)
+    conflicts = conflict_messages(draft)
+    if compiled.exit_code == 0 {
+      expect conflicts.is_empty() and every_pair().all(pair => draft.ends(pair))
+      continue
+    }
+
+    expect compiled.exit_code == 1 and compiled.stdout == ""
+    expect read_file_bytes("drawn.lgm") == before
+    if conflicts.is_empty() {
+      expect_real_loop(draft, compiled.stderr)
+    } else {
+      expect conflicts.has(compiled.stderr)
+    }
+
+    _ = draft.lines.pop()
+  }
+
+  draft
+}
+
 test "a drawn source gives the model's shapes, widths and error, through its file" (
   glyphs: Glyphs,
   lines: Lines,
@@ -181,12 +258,7 @@ test "a drawn source gives the model's shapes, widths and error, through its fil
 ) with scenarios {
   set_time_limit(120s)
   scenarios.run(main, autostart: false, () => {
-    var draft = Draft { glyphs }
-    for line in lines {
-      draft.lines.push(line)
-      if compile_draft(draft).exit_code != 0 { _ = draft.lines.pop() }
-    }
-
+    draft = accepted_draft(glyphs, lines)
     compiled = compile_draft(draft)
     expect compiled.exit_code == 0 and compiled.stderr == ""
     stored = expect_true_report(draft, compiled.stdout)
@@ -199,5 +271,34 @@ test "a drawn source gives the model's shapes, widths and error, through its fil
     }
 
     expect_true_samples(draft, stored, samples)
+  })
+}
+
+// Left to itself, a drawn source seldom has a loop of more than two steps. Here a ring of pairs is
+// planted after the drawn lines, which may lead into it or repeat one of its pairs.
+test "a drawn loop is shown with its real steps and their lines" (
+  glyphs: Glyphs,
+  lines: Lines,
+  ring: Group,
+  others: Group,
+  keeps_left: Bool,
+) with scenarios {
+  set_time_limit(120s)
+  var planted = copy lines
+  members = ring.members()
+  for at, member in members {
+    one = Group { first: member, others: [] }
+    next = members[(at + 1) % members.size]
+    planted.push(
+      if keeps_left {
+        :replace(others, one, next, :left)
+      } else {
+        :replace(one, others, next, :right)
+      }
+    )
+  }
+
+  scenarios.run(main, autostart: false, () => {
+    expect accepted_draft(glyphs, planted).lines.size < planted.size
   })
 }

@@ -33,13 +33,17 @@ pub data Draft { glyphs: Glyphs, lines: List<Line> = [] }
 pub type Stroke = letter(Glyph) | mark
 pub type Word = List<Stroke>
 
-fn Group.members(self) -> List<Glyph> {
+pub fn Group.members(self) -> List<Glyph> {
   var members: List<Glyph> = [@first]
   for glyph in @others { members.push_unique(glyph) }
   members
 }
 
 pub fn spell(glyphs: [Glyph]) -> Text { glyphs.map(glyph => "{glyph.spelling}").join(" ") }
+
+pub fn glyph_named(name: Str) -> Glyph {
+  Glyph.all.first_where(glyph => glyph.spelling == name) else panic("there's no glyph {name}")
+}
 
 // Returns the name and the width of each glyph, in the order that they're declared.
 pub fn Draft.declared(self) -> List<(Text, Int)> {
@@ -110,11 +114,7 @@ pub fn Draft.kern(self, left: Glyph, right: Glyph) -> (Int, Int)? {
 
 // Rewrites `word` in place, and calls `goes_on` with each pair before it's replaced. Returns the
 // finished shapes, or none if it was stopped.
-pub fn Draft.rewrite(
-  self,
-  take word: List<Glyph>,
-  goes_on: fn(Glyph, Glyph) -> Bool,
-) -> List<Glyph>? {
+fn Draft.rewrite(self, take word: List<Glyph>, goes_on: fn(Glyph, Glyph) -> Bool) -> List<Glyph>? {
   var at = 0
   while at + 1 < word.size {
     (_, made) = @replacement(word[at], word[at + 1]) else {
@@ -127,6 +127,32 @@ pub fn Draft.rewrite(
   }
 
   word
+}
+
+// No drawn pair that ends takes this many replacements. One that did would fail a test, not pass
+// it.
+const many_replacements = 10_000
+
+pub fn Draft.ends(self, pair: (Glyph, Glyph)) -> Bool {
+  var count = 0
+  shapes = @rewrite([pair.0, pair.1], (_, _) => {
+    count += 1
+    count < many_replacements
+  })
+
+  shapes is not none
+}
+
+// Whether setting `pair` comes to replace `next`, some time after its own replacement.
+pub fn Draft.leads_to(self, pair: (Glyph, Glyph), next: (Glyph, Glyph)) -> Bool {
+  var count = 0, is_met = false
+  _ = @rewrite([pair.0, pair.1], (left, right) => {
+    is_met = count > 0 and (left, right) == next
+    count += 1
+    not is_met and count < many_replacements
+  })
+
+  is_met
 }
 
 // What the typesetter types. A shape that isn't a letter can't be typed, and is left out.
