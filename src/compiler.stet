@@ -9,6 +9,13 @@ import ./widths { Width }
 pub data Compiled { font: Font, largest_error: Int }
 
 pub fn compile(written: Source) -> Compiled {
+  // Each pair has just the replacement and the kern that were written for it.
+  claim if succeeds {
+    result.font.names == written.names
+      and result.font.replacements.by_pair.has_just(rules_in(written.replacements))
+      and result.font.kerns.has_just(rules_in(written.kerns))
+  }
+
   // No width is further from what was written than the reported error, and one is that far.
   claim if succeeds {
     every glyph, width in written.widths {
@@ -45,6 +52,8 @@ pub fn compile(written: Source) -> Compiled {
     largest_error,
   }
 }
+
+spec fn rules_in<A: Plain>(lines: [Located<A>]) -> [Rule<A>] { lines.map(located => located.rule) }
 
 fn build<A: Key + Plain>(glyph_names: [Name], rules: [Located<A>], noun: Str) -> PairTable<A> {
   pairs.build(glyph_names.size, rules.map(located => located.rule)) catch conflict {

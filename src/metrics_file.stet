@@ -108,8 +108,12 @@ fn read_pairs<A: Plain>(
 ) -> PairTable<A> {
   var lists = List<List<Instruction<A>>>()
   for _ in 0..input.varint_size() {
+    invariant every list in lists { pairs.is_ascending(list) }
+
     var list = List<Instruction<A>>(), lowest = 0
     for _ in 0..input.varint_size() {
+      invariant pairs.is_ascending(list) and every earlier in list { earlier.right < lowest }
+
       right = read_number(edit input, lowest, glyph_count - 1)
       action = action_of(input.varint()) else fail BadFile.malformed
       list.push(Instruction { right, action })
@@ -121,7 +125,7 @@ fn read_pairs<A: Plain>(
 
   var list_of = List<Size>()
   for _ in 0..glyph_count { list_of.push(read_number(edit input, 0, lists.size - 1)) }
-  PairTable { lists, list_of }
+  PairTable.new(lists, list_of)
 }
 
 fn replacement_of(code: u64, glyph_count: Size) -> Replacement? {

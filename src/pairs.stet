@@ -12,24 +12,92 @@ pub data Rule<A> { lefts: List<Glyph>, rights: List<Glyph>, action: A }
 // Says what to do if `right` comes next.
 pub data Instruction<A> { right: Glyph, action: A }
 
-// `list_of` has a position in `lists` for each glyph. Each list is in ascending order of `right`.
-pub data PairTable<A> { lists: List<List<Instruction<A>>>, list_of: List<Size> }
-  where every list in list_of { list < lists.size }
+// `list_of` has a position in `lists` for each glyph.
+pub type PairTable<A> {
+  pub readonly lists: List<List<Instruction<A>>>,
+  pub readonly list_of: List<Size>,
+} where every list in list_of { list < lists.size }
+  claim every list in @lists { is_ascending(list) }
+
+pub fn PairTable.new<A>(
+  take lists: List<List<Instruction<A>>>,
+  take list_of: List<Size>,
+) -> PairTable<A> {
+  proved require every list in lists { is_ascending(list) }
+
+  PairTable { lists, list_of }
+}
+
+// `find` relies on this order, which also means that a list has no glyph twice.
+pub spec fn is_ascending<A>(list: [Instruction<A>]) -> Bool {
+  every j in 0..list.size {
+    every i in 0..j { list[i].right < list[j].right }
+  }
+}
 
 // Two rules, at these positions, are about the same pair. They're one rule if it repeats a glyph.
 pub data Conflict { pair: Pair, first: Size, second: Size }
 
+pub spec fn Rule.covers<A>(self, pair: Pair) -> Bool {
+  @lefts.has(pair.left) and @rights.has(pair.right)
+}
+
+// Whether each pair has the action that was written for it, and a pair that has no rule has none.
+pub spec fn PairTable.has_just<A: Key + Plain>(self, written: [Rule<A>]) -> Bool {
+  (every rule in written {
+    every pair: Pair {
+      if rule.covers(pair) { @find(pair) == rule.action }
+    }
+  })
+    and every pair: Pair {
+      if @find(pair) is not none {
+        any rule in written { rule.covers(pair) }
+      }
+    }
+}
+
+// Whether the pair really is written twice.
+pub spec fn Conflict.is_in<A>(self, rules: [Rule<A>]) -> Bool {
+  @first <= @second < rules.size
+    and rules[@first].covers(@pair)
+    and rules[@second].covers(@pair)
+    and (@first < @second
+      or has_twice(rules[@first].lefts, @pair.left)
+      or has_twice(rules[@first].rights, @pair.right))
+}
+
+spec fn has_twice(items: [Size], item: Size) -> Bool {
+  any j in 0..items.size {
+    items[j] == item and any i in 0..j { items[i] == item }
+  }
+}
+
 // Glyphs that end up with the same instructions share a list, however their rules were written.
 pub fn build<A: Key + Plain>(glyph_count: Size, rules: [Rule<A>]) -> PairTable<A> {
-  var rules_of = List.filled(glyph_count, List<Size>())
-  for position, rule in rules {
-    for left in rule.lefts { rules_of[left].push(position) }
+  claim if succeeds {
+    result.list_of.size == glyph_count and result.has_just(rules)
   }
+
+  claim if fails conflict { conflict.is_in(rules) }
+
+  rules_of = rules_by_left(glyph_count, rules)
 
   // Remembering each set of rules saves working out a large group's list for each of its glyphs.
   var by_rules = Map<List<Size>, Size>(), by_instructions = Map<List<Instruction<A>>, Size>()
   var list_of = List<Size>()
   for left, positions in rules_of {
+    invariant every at, entry in by_instructions.entry_list() {
+      entry.value == at and is_ascending(entry.key)
+    }
+
+    invariant every shared, list in by_rules {
+      list < by_instructions.size
+        and is_list_for(by_instructions.entry_list()[list].key, rules, shared)
+    }
+
+    invariant list_of.size == left
+      and every glyph in 0..left { by_rules.get(rules_of[glyph]) == list_of[glyph] }
+
     list = by_rules.get_or_insert_by(positions, () => {
       next = by_instructions.size
       by_instructions.get_or_insert(instructions_from(rules, positions, left), next)
@@ -41,14 +109,109 @@ pub fn build<A: Key + Plain>(glyph_count: Size, rules: [Rule<A>]) -> PairTable<A
   PairTable { lists: by_instructions.keys(), list_of }
 }
 
-fn instructions_from<A: Plain>(
+// Returns, for each glyph, the positions of the rules that have it on their left.
+fn rules_by_left<A>(glyph_count: Size, rules: [Rule<A>]) -> List<List<Size>> {
+  claim result.size == glyph_count
+  claim every left, positions in result { are_rules_of(positions, rules, left) }
+  claim every position, rule in rules {
+    every left in rule.lefts { left < glyph_count and result[left].has(position) }
+  }
+
+  var rules_of = List.filled(glyph_count, List<Size>())
+  for position, rule in rules {
+    invariant every glyph, positions in rules_of {
+      are_rules_of(positions, rules, glyph) and every earlier in positions { earlier < position }
+    }
+
+    invariant every earlier in 0..position {
+      every left in rules[earlier].lefts { left < glyph_count and rules_of[left].has(earlier) }
+    }
+
+    for at, left in rule.lefts {
+      invariant every glyph, positions in rules_of {
+        are_rules_of(positions, rules, glyph) and every earlier in positions {
+          earlier < position or (earlier == position and rule.lefts[..at].has(glyph))
+        }
+      }
+
+      invariant every earlier in 0..position {
+        every glyph in rules[earlier].lefts { glyph < glyph_count and rules_of[glyph].has(earlier) }
+      }
+
+      invariant every glyph in rule.lefts[..at] {
+        glyph < glyph_count and rules_of[glyph].has(position)
+      }
+
+      rules_of[left].push(position)
+    }
+  }
+
+  rules_of
+}
+
+// Whether these rules all have `left`, in order, and one comes twice only if it has `left` twice.
+spec fn are_rules_of<A>(positions: [Size], rules: [Rule<A>], left: Glyph) -> Bool {
+  every j, position in positions {
+    position < rules.size and rules[position].lefts.has(left) and every i in 0..j {
+      positions[i] < position
+        or (positions[i] == position and has_twice(rules[position].lefts, left))
+    }
+  }
+}
+
+// Whether the list has just the instructions of the rules at these positions.
+spec fn is_list_for<A: Key + Plain>(
+  list: [Instruction<A>],
+  rules: [Rule<A>],
+  positions: [Size],
+) -> Bool {
+  (every position in positions {
+    position < rules.size and every right in rules[position].rights {
+      any instruction in list {
+        instruction.right == right and instruction.action == rules[position].action
+      }
+    }
+  })
+    and every instruction in list {
+      any position in positions { rules[position].rights.has(instruction.right) }
+    }
+}
+
+fn instructions_from<A: Key + Plain>(
   rules: [Rule<A>],
   positions: [Size],
   left: Glyph,
 ) -> List<Instruction<A>> {
+  proved require are_rules_of(positions, rules, left)
+
+  claim if succeeds {
+    is_ascending(result) and is_list_for(result, rules, positions)
+  }
+
+  claim if fails conflict { conflict.is_in(rules) }
+
   var rule_for = Map<Glyph, Size>()
-  for position in positions {
-    for right in rules[position].rights {
+  for done, position in positions {
+    invariant every right, rule in rule_for {
+      positions[..done].has(rule) and rules[rule].rights.has(right)
+    }
+
+    invariant every rule in positions[..done] {
+      every right in rules[rule].rights { rule_for.get(right) == rule }
+    }
+
+    for at, right in rules[position].rights {
+      invariant every glyph, rule in rule_for {
+        (positions[..done].has(rule) and rules[rule].rights.has(glyph))
+          or (rule == position and rules[position].rights[..at].has(glyph))
+      }
+
+      invariant every rule in positions[..done] {
+        every glyph in rules[rule].rights { rule_for.get(glyph) == rule }
+      }
+
+      invariant every glyph in rules[position].rights[..at] { rule_for.get(glyph) == position }
+
       if rule_for.get(right) is some(first) {
         fail Conflict { pair: Pair { left, right }, first, second: position }
       }
@@ -63,6 +226,21 @@ fn instructions_from<A: Plain>(
 }
 
 pub fn PairTable.find<A: Plain>(self, pair: Pair) -> A? {
+  // It finds an action just if the left glyph's list has one for the right glyph.
+  claim if result is some(action) {
+    pair.left < @list_of.size and any instruction in @lists[@list_of[pair.left]] {
+      instruction.right == pair.right and identical(instruction.action, action)
+    }
+  }
+
+  claim if pair.left < @list_of.size {
+    every instruction in @lists[@list_of[pair.left]] {
+      if instruction.right == pair.right {
+        result is some(action) and identical(action, instruction.action)
+      }
+    }
+  }
+
   list = @lists[try @list_of.get(pair.left)]
   found = try list.get(list.partition_point(instruction => instruction.right < pair.right))
   if found.right == pair.right { found.action } else { none }
