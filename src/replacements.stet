@@ -120,7 +120,15 @@ pub fn Replacements.apply(self, letters: [Glyph]) -> List<Glyph> {
   claim terminates
   claim if letters.size <= 1 { result == letters }
 
+  // They're what plain rewriting leaves, once it has nothing more to replace.
+  claim any replaced: Count {
+    unread(@by_pair, letters, replaced.count).size < 2
+      and result == rewritten(@by_pair, letters, replaced.count)
+  }
+
   var done = List<Glyph>(), pending = letters.reversed()
+  spec var replaced = Count { count: 0 }
+  prove unread(@by_pair, [], replaced.count).size < 2
   var left = pending.pop() else return []
   while pending.pop() is some(right) {
     decreases work_left(@by_pair, @known, left, pending)
@@ -128,7 +136,18 @@ pub fn Replacements.apply(self, letters: [Glyph]) -> List<Glyph> {
       done.is_empty() and pending.is_empty() and left == letters[0]
     }
 
+    // Rewriting what's left gives the same as going on with the whole word.
+    invariant replaced.count >= 0 and every total: Count {
+      if total.count >= replaced.count {
+        spec rest = [left] + pending.reversed()
+        spec more = total.count - replaced.count
+        unread(@by_pair, letters, total.count) == unread(@by_pair, rest, more)
+          and rewritten(@by_pair, letters, total.count) == done + rewritten(@by_pair, rest, more)
+      }
+    }
+
     if @by_pair.find(Pair { left, right }) is some(replacement) {
+      spec replaced = Count { count: replaced.count + 1 }
       if replacement.keep.keeps_right { pending.push(right) }
       if replacement.keep.keeps_left {
         pending.push(replacement.glyph)
@@ -144,6 +163,43 @@ pub fn Replacements.apply(self, letters: [Glyph]) -> List<Glyph> {
   done.push(left)
   done
 }
+
+// ## What the rules mean
+// Claims compare the code with this plain rewriting, which makes one replacement at a time.
+
+pub spec data Count { count: Int }
+
+// The glyphs that take a pair's place.
+pub spec fn Replacement.of(self, pair: Pair) -> [Glyph] {
+  match @keep {
+    :neither => [@glyph]
+    :left => [pair.left, @glyph]
+    :right => [@glyph, pair.right]
+    :both => [pair.left, @glyph, pair.right]
+  }
+}
+
+// The word after `count` replacements, or after all of them if there are fewer.
+pub spec fn rewritten(by_pair: PairTable<Replacement>, word: [Glyph], count: Int) -> [Glyph] {
+  decreases (max(count, 0), word.size)
+
+  if word.size < 2 or count <= 0 { return word }
+  pair = Pair { left: word[0], right: word[1] }
+  replacement = by_pair.find(pair) else return [word[0]] + rewritten(by_pair, word[1..], count)
+  rewritten(by_pair, replacement.of(pair) + word[2..], count - 1)
+}
+
+// The end of that word, from the pair that's replaced next. It has no pair if the word is finished.
+pub spec fn unread(by_pair: PairTable<Replacement>, word: [Glyph], count: Int) -> [Glyph] {
+  decreases (max(count, 0), word.size)
+
+  if word.size < 2 { return word }
+  pair = Pair { left: word[0], right: word[1] }
+  replacement = by_pair.find(pair) else return unread(by_pair, word[1..], count)
+  if count <= 0 { word } else { unread(by_pair, replacement.of(pair) + word[2..], count - 1) }
+}
+
+// ## Why `apply` ends
 
 // Whether each known outcome follows from the others.
 spec fn are_consistent(by_pair: PairTable<Replacement>, known: Outcomes) -> Bool {
