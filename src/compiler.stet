@@ -16,6 +16,15 @@ pub fn compile(written: Source) -> Compiled {
       and result.font.kerns.has_just(rules_in(written.kerns))
   }
 
+  // Rules are only refused if a pair is written twice, or one doesn't end in time.
+  claim if fails {
+    pairs.has_conflict(rules_in(written.replacements))
+      or pairs.has_conflict(rules_in(written.kerns))
+      or any by_pair: PairTable<Replacement> {
+        by_pair.has_just(rules_in(written.replacements)) and not replacements.all_end(by_pair)
+      }
+  }
+
   // No width is further from what was written than the reported error, and one is that far.
   claim if succeeds {
     every glyph, width in written.widths {

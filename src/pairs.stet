@@ -56,6 +56,10 @@ pub spec fn PairTable.has_just<A: Key + Plain>(self, written: [Rule<A>]) -> Bool
     }
 }
 
+pub spec fn has_conflict<A>(rules: [Rule<A>]) -> Bool {
+  any conflict: Conflict { conflict.is_in(rules) }
+}
+
 // Whether the pair really is written twice.
 pub spec fn Conflict.is_in<A>(self, rules: [Rule<A>]) -> Bool {
   @first <= @second < rules.size

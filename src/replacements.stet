@@ -3,6 +3,8 @@
 // A word is read from left to right. After a replacement, reading resumes at the first glyph that
 // the replacement left there, and it never goes further back. So what becomes of a pair doesn't
 // depend on its neighbors, and checking each pair alone covers every word.
+part proofs/replacements
+
 import ./pairs { Glyph, Pair, PairTable }
 
 pub const max_steps = 1_000_000  // See the open question in NOTES.md.
@@ -20,6 +22,7 @@ pub data Replacement { glyph: Glyph, keep: Keep }
 // Replacements that have passed `check`. The outcomes that it found are the proof that `apply`
 // ends.
 pub type Replacements { pub readonly by_pair: PairTable<Replacement>, known: ProofOnly<Outcomes> }
+  claim all_end(@by_pair)
   claim are_consistent(@by_pair, @known)
   claim every pair: Pair {
     if @by_pair.find(pair) is not none { @known.has(pair) }
@@ -41,6 +44,11 @@ type Progress = settled(Outcome) | needs(Pair) | too_many_steps
 pub fn check(take by_pair: PairTable<Replacement>) -> Replacements {
   claim if succeeds { result.by_pair == old by_pair }
 
+  // Rules are accepted just if every pair ends in time, and the reason for a rejection is true.
+  claim succeeds == all_end(old by_pair)
+  claim if fails endless { endless.is_true_of(old by_pair) }
+  claim terminates
+
   var known = Outcomes()
   for left, list in by_pair.list_of {
     for at, instruction in by_pair.lists[list] {
@@ -56,6 +64,7 @@ pub fn check(take by_pair: PairTable<Replacement>) -> Replacements {
     }
   }
 
+  proof settled_pairs_end(by_pair, known)
   Replacements { by_pair, known: proof_only(known) }
 }
 
@@ -69,10 +78,21 @@ fn settle(by_pair: PairTable<Replacement>, edit known: Outcomes, start: Pair) {
     if (old known).has(pair) { known.has(pair) }
   }
 
+  claim if fails endless { endless.is_true_of(by_pair) and not all_end(by_pair) }
+  claim terminates
+
   var path: List<Pair> = [start], depth_of = Map<Pair, Size>()
   while path.last() is some(pair) {
     invariant are_consistent(by_pair, known)
     invariant known.has(start) or path.first() == start
+    invariant is_chain(by_pair, path)
+    invariant every visited, depth in depth_of { known.has(visited) or path.get(depth) == visited }
+
+    // Each pass visits a new pair, of which there are only so many, or shortens the path.
+    decreases (
+      (1 << 56) - depth_of.size + Int(path.last() is some(top) and depth_of.has(top)),
+      path.size,
+    )
 
     depth_of[pair] = path.size - 1
     match progress(by_pair, known, pair) {
@@ -81,11 +101,20 @@ fn settle(by_pair: PairTable<Replacement>, edit known: Outcomes, start: Pair) {
         _ = path.pop()
       }
       :needs(next) => {
+        proof needed_pair_is_reached(by_pair, known, pair, next)
+
         // A pair that has been visited and isn't settled is still on the path.
-        if depth_of.get(next) is some(depth) { fail Endless.cycle(path[depth..]) }
+        if depth_of.get(next) is some(depth) {
+          proof loop_never_ends(by_pair, path[depth..])
+          fail Endless.cycle(path[depth..])
+        }
+
         path.push(next)
       }
-      :too_many_steps => fail Endless.runaway(pair)
+      :too_many_steps => {
+        proof too_many_steps_are_real(by_pair, known, pair)
+        fail Endless.runaway(pair)
+      }
     }
   }
 }
@@ -197,6 +226,44 @@ pub spec fn unread(by_pair: PairTable<Replacement>, word: [Glyph], count: Int) -
   pair = Pair { left: word[0], right: word[1] }
   replacement = by_pair.find(pair) else return unread(by_pair, word[1..], count)
   if count <= 0 { word } else { unread(by_pair, replacement.of(pair) + word[2..], count - 1) }
+}
+
+// Whether a word of just this pair is finished after `count` replacements.
+pub spec fn ends_within(by_pair: PairTable<Replacement>, pair: Pair, count: Int) -> Bool {
+  unread(by_pair, [pair.left, pair.right], count).size < 2
+}
+
+pub spec fn all_end(by_pair: PairTable<Replacement>) -> Bool {
+  every pair: Pair { ends_within(by_pair, pair, max_steps) }
+}
+
+// Whether `pair` is replaced, and that goes on until `next` is the pair to replace.
+pub spec fn leads_to(by_pair: PairTable<Replacement>, pair: Pair, next: Pair) -> Bool {
+  any replaced: Count { reaches(by_pair, pair, next, replaced.count) }
+}
+
+spec fn reaches(by_pair: PairTable<Replacement>, pair: Pair, next: Pair, count: Int) -> Bool {
+  rest = unread(by_pair, [pair.left, pair.right], count)
+  count > 0 and rest.size >= 2 and rest[0] == next.left and rest[1] == next.right
+}
+
+spec fn is_chain(by_pair: PairTable<Replacement>, path: [Pair]) -> Bool {
+  every at in 1..path.size { leads_to(by_pair, path[at - 1], path[at]) }
+}
+
+pub spec fn is_loop(by_pair: PairTable<Replacement>, cycle: [Pair]) -> Bool {
+  cycle.size > 0 and is_chain(by_pair, cycle) and leads_to(by_pair, cycle[cycle.size - 1], cycle[0])
+}
+
+pub spec fn never_ends(by_pair: PairTable<Replacement>, pair: Pair) -> Bool {
+  every replaced: Count { not ends_within(by_pair, pair, replaced.count) }
+}
+
+pub spec fn Endless.is_true_of(self, by_pair: PairTable<Replacement>) -> Bool {
+  match self {
+    :cycle(cycle) => is_loop(by_pair, cycle) and every pair in cycle { never_ends(by_pair, pair) }
+    :runaway(pair) => not ends_within(by_pair, pair, max_steps)
+  }
 }
 
 // ## Why `apply` ends

@@ -1,0 +1,208 @@
+// Lemmas that tie what `check` finds to plain rewriting.
+part of replacements
+
+// ## Outcomes
+
+// A pair whose outcome is known takes exactly that many replacements, whatever follows it.
+proof fn outcome_is_real(
+  by_pair: PairTable<Replacement>,
+  known: Outcomes,
+  pair: Pair,
+  found: Outcome,
+  rest: [Glyph],
+  count: Int,
+) {
+  require are_consistent(by_pair, known), outcome(by_pair, known, pair) == found
+  decreases found.steps
+
+  claim if count >= found.steps {
+    unread(by_pair, [pair.left, pair.right] + rest, count)
+      == unread(by_pair, [found.last] + rest, count - found.steps)
+  }
+
+  claim if count < found.steps and found.steps > 0 {
+    unread(by_pair, [pair.left, pair.right] + rest, count).size >= 2
+  }
+
+  if by_pair.find(pair) is some(replacement) {
+    prove progress(by_pair, known, pair) == :settled(found)
+    after = if replacement.keep.keeps_right { [pair.right] + rest } else { rest }
+    first = Pair { left: pair.left, right: replacement.glyph }
+    if replacement.keep.keeps_left {
+      if outcome(by_pair, known, first) is some(inner) {
+        outcome_is_real(by_pair, known, first, inner, after, count - 1)
+        second = Pair { left: inner.last, right: pair.right }
+        if replacement.keep.keeps_right and outcome(by_pair, known, second) is some(outer) {
+          outcome_is_real(by_pair, known, second, outer, rest, count - 1 - inner.steps)
+        }
+      }
+    } else {
+      second = Pair { left: replacement.glyph, right: pair.right }
+      if replacement.keep.keeps_right and outcome(by_pair, known, second) is some(outer) {
+        outcome_is_real(by_pair, known, second, outer, rest, count - 1)
+      }
+    }
+  }
+}
+
+proof fn settled_pairs_end(by_pair: PairTable<Replacement>, known: Outcomes) {
+  require are_consistent(by_pair, known)
+  require every pair: Pair {
+    if by_pair.find(pair) is not none { known.has(pair) }
+  }
+
+  claim all_end(by_pair)
+
+  prove every pair: Pair { ends_within(by_pair, pair, max_steps) } by {
+    if outcome(by_pair, known, pair) is some(found) {
+      outcome_is_real(by_pair, known, pair, found, [], max_steps)
+    }
+  }
+}
+
+proof fn too_many_steps_are_real(by_pair: PairTable<Replacement>, known: Outcomes, pair: Pair) {
+  require are_consistent(by_pair, known), progress(by_pair, known, pair) == :too_many_steps
+
+  claim not ends_within(by_pair, pair, max_steps)
+
+  if by_pair.find(pair) is some(replacement) {
+    after: [Glyph] = if replacement.keep.keeps_right { [pair.right] } else { [] }
+    first = Pair { left: pair.left, right: replacement.glyph }
+    if replacement.keep.keeps_left {
+      if outcome(by_pair, known, first) is some(inner) {
+        outcome_is_real(by_pair, known, first, inner, after, max_steps - 1)
+        second = Pair { left: inner.last, right: pair.right }
+        if replacement.keep.keeps_right and outcome(by_pair, known, second) is some(outer) {
+          outcome_is_real(by_pair, known, second, outer, [], max_steps - 1 - inner.steps)
+        }
+      }
+    } else {
+      second = Pair { left: replacement.glyph, right: pair.right }
+      if replacement.keep.keeps_right and outcome(by_pair, known, second) is some(outer) {
+        outcome_is_real(by_pair, known, second, outer, [], max_steps - 1)
+      }
+    }
+  }
+}
+
+proof fn needed_pair_is_reached(
+  by_pair: PairTable<Replacement>,
+  known: Outcomes,
+  pair: Pair,
+  next: Pair,
+) {
+  require are_consistent(by_pair, known), progress(by_pair, known, pair) == :needs(next)
+
+  claim leads_to(by_pair, pair, next) and not known.has(next)
+
+  if by_pair.find(pair) is some(replacement) {
+    first = Pair { left: pair.left, right: replacement.glyph }
+    if replacement.keep.keeps_left and outcome(by_pair, known, first) is some(inner) {
+      outcome_is_real(by_pair, known, first, inner, [pair.right], inner.steps)
+      shows_lead(by_pair, pair, next, Count { count: 1 + inner.steps })
+    } else {
+      shows_lead(by_pair, pair, next, Count { count: 1 })
+    }
+  }
+}
+
+proof fn shows_lead(by_pair: PairTable<Replacement>, pair: Pair, next: Pair, replaced: Count) {
+  require reaches(by_pair, pair, next, replaced.count)
+
+  claim leads_to(by_pair, pair, next)
+}
+
+// ## Loops
+
+proof fn counts_add_up(by_pair: PairTable<Replacement>, word: [Glyph], first: Int, then: Int) {
+  require first >= 0, then >= 0
+  decreases (first, word.size)
+
+  claim unread(by_pair, word, first + then) == unread(by_pair, unread(by_pair, word, first), then)
+
+  if word.size >= 2 {
+    pair = Pair { left: word[0], right: word[1] }
+    if by_pair.find(pair) is some(replacement) {
+      if first > 0 {
+        counts_add_up(by_pair, replacement.of(pair) + word[2..], first - 1, then)
+      }
+    } else {
+      counts_add_up(by_pair, word[1..], first, then)
+    }
+  }
+}
+
+// A word isn't finished sooner for having more letters after it, or for getting fewer replacements.
+proof fn stays_unfinished(
+  by_pair: PairTable<Replacement>,
+  word: [Glyph],
+  rest: [Glyph],
+  count: Int,
+  fewer: Int,
+) {
+  require unread(by_pair, word, count).size >= 2, fewer <= max(count, 0)
+  decreases (max(count, 0), word.size)
+
+  claim unread(by_pair, word + rest, fewer).size >= 2
+
+  pair = Pair { left: word[0], right: word[1] }
+  if by_pair.find(pair) is some(replacement) {
+    if fewer > 0 {
+      stays_unfinished(by_pair, replacement.of(pair) + word[2..], rest, count - 1, fewer - 1)
+    }
+  } else {
+    stays_unfinished(by_pair, word[1..], rest, count, fewer)
+  }
+}
+
+// If `next` isn't finished after one replacement fewer, a pair that leads to it isn't either.
+proof fn outlasts(by_pair: PairTable<Replacement>, pair: Pair, next: Pair, count: Int) {
+  require leads_to(by_pair, pair, next), count <= 0 or not ends_within(by_pair, next, count - 1)
+
+  claim not ends_within(by_pair, pair, count)
+
+  word: [Glyph] = [pair.left, pair.right]
+  prove every replaced: Count {
+    if reaches(by_pair, pair, next, replaced.count) { not ends_within(by_pair, pair, count) }
+  } by {
+    if count <= replaced.count {
+      stays_unfinished(by_pair, word, [], replaced.count, count)
+    } else {
+      rest = unread(by_pair, word, replaced.count)
+      counts_add_up(by_pair, word, replaced.count, count - replaced.count)
+      prove rest == [next.left, next.right] + rest[2..]
+      stays_unfinished(
+        by_pair,
+        [next.left, next.right],
+        rest[2..],
+        count - 1,
+        count - replaced.count,
+      )
+    }
+  }
+}
+
+proof fn loop_outlasts(by_pair: PairTable<Replacement>, cycle: [Pair], at: Int, count: Int) {
+  require is_loop(by_pair, cycle), 0 <= at < cycle.size
+  decreases max(count, 0)
+
+  claim not ends_within(by_pair, cycle[at], count)
+
+  next = if at + 1 < cycle.size { at + 1 } else { 0 }
+  if count > 0 { loop_outlasts(by_pair, cycle, next, count - 1) }
+  outlasts(by_pair, cycle[at], cycle[next], count)
+}
+
+proof fn loop_never_ends(by_pair: PairTable<Replacement>, cycle: [Pair]) {
+  require is_loop(by_pair, cycle)
+
+  claim every pair in cycle { never_ends(by_pair, pair) }
+  claim not all_end(by_pair)
+
+  loop_outlasts(by_pair, cycle, 0, max_steps)
+  prove every at in 0..cycle.size { never_ends(by_pair, cycle[at]) } by {
+    prove every replaced: Count { not ends_within(by_pair, cycle[at], replaced.count) } by {
+      loop_outlasts(by_pair, cycle, at, replaced.count)
+    }
+  }
+}
