@@ -88,6 +88,7 @@ test "a loop is shown, and the old file is kept" with scenarios {
 
 table Refusal | arguments: Str                     | exit_code: u8 | message: Str {
   no_letter   | "set press.lgm fit fix"            | 1             | `fix: the font has no letter "x"`
+  bad_escape  | `set press.lgm 'f\i'`              | 1             | `f\i: a \ has to be followed by | or \`
   not_metrics | "decompile press.lig"              | 1             | "press.lig: this isn't a metrics file"
   no_rules    | "compile gone -o press.lgm"        | 2             | "gone: no such file or folder"
   no_metrics  | "set gone a"                       | 2             | "gone: no such file or folder"

@@ -1,4 +1,6 @@
 // Sets a word: first its replacements, part by part, and then the gaps between the shapes.
+part proofs/setting
+
 import unicode
 import ./font { Font, Gap, spell }
 import ./names { Name }
@@ -24,8 +26,18 @@ pub BadWord is Shown {
 
 // The glyph for each character that a word may have.
 pub fn alphabet(face: Font) -> Map<Char, Glyph> {
+  claim every c, glyph in result { face.names.get(glyph) == :letter(c) }
+  claim every name in face.names {
+    if name is :letter(c) { result.has(c) }
+  }
+
   var letters = Map<Char, Glyph>()
   for glyph, name in face.names {
+    invariant every c, earlier in letters { face.names.get(earlier) == :letter(c) }
+    invariant every earlier in face.names[..glyph] {
+      if earlier is :letter(c) { letters.has(c) }
+    }
+
     if name is :letter(c) { letters[c] = glyph }
   }
 
@@ -34,8 +46,26 @@ pub fn alphabet(face: Font) -> Map<Char, Glyph> {
 
 // A | marks a break. \| and \\ are the letters | and \.
 pub fn split(word: Str, letters: Map<Char, Glyph>) -> Parts {
+  claim succeeds == (parts_in(word.chars.remaining(), letters, []) is not none)
+  claim if succeeds { parts_in(word.chars.remaining(), letters, []) == result }
+
+  spec whole = parts_in(word.chars.remaining(), letters, [])
   var parts: Parts = [[]], is_escaped = false
   for c in word.chars {
+    invariant parts.size > 0
+
+    spec unread = if is_escaped {
+      ['\\'] + _rest.chars.remaining()
+    } else {
+      _rest.chars.remaining()
+    }
+
+    invariant if parts_in(unread, letters, parts[parts.size - 1]) is some(later) {
+      whole == parts[..parts.size - 1] + later
+    } else {
+      whole is none
+    }
+
     if is_escaped and c is not '|' | '\\' { fail BadWord.bad_escape }
     match c {
       '|' if not is_escaped => parts.push([])
@@ -51,6 +81,45 @@ pub fn split(word: Str, letters: Map<Char, Glyph>) -> Parts {
   parts
 }
 
+// The parts that `typed` stands for, if `begun` is the start of the first one.
+spec fn parts_in(typed: [Char], letters: Map<Char, Glyph>, begun: [Glyph]) -> List<List<Glyph>>? {
+  decreases typed.size
+
+  match typed {
+    [] => [begun]
+    ['|', ..] => [begun] + try parts_in(typed[1..], letters, [])
+    ['\\', '|' | '\\', ..] => parts_in(typed[2..], letters, begun + [try letters.get(typed[1])])
+    ['\\', ..] => none
+    [c, ..] => parts_in(typed[1..], letters, begun + [try letters.get(c)])
+  }
+}
+
+// How a typesetter writes a compound word, with a break between each two of its pieces.
+spec fn marked(pieces: [List<Char>]) -> [Char] {
+  first = pieces.first() else return []
+  escaped(first) + if pieces.size == 1 { [] } else { ['|'] + marked(pieces[1..]) }
+}
+
+spec fn escaped(piece: [Char]) -> [Char] {
+  piece.flat_map(c => if c is '|' | '\\' { ['\\', c] } else { [c] })
+}
+
+spec fn glyphs_of(piece: [Char], letters: Map<Char, Glyph>) -> List<Glyph> {
+  piece.map(c => letters.get(c) else 0)
+}
+
+// Whatever letters a compound has, it's split into just the pieces that were marked.
+pub proof fn breaks_are_found(word: Str, pieces: [List<Char>], letters: Map<Char, Glyph>) {
+  require pieces.size > 0, word.chars.remaining() == marked(pieces)
+  require every piece in pieces {
+    every c in piece { letters.has(c) }
+  }
+
+  claim split(word, letters) == pieces.map(piece => glyphs_of(piece, letters))
+
+  pieces_read_back(pieces, letters)
+}
+
 pub fn set(face: Font, parts: Parts) -> List<Placed> {
   // Each part has just the shapes that it would have alone.
   claim shapes_of(result) == parts.flat_map(letters => face.replacements.apply(letters))
@@ -58,6 +127,17 @@ pub fn set(face: Font, parts: Parts) -> List<Placed> {
   // Whatever the rules are, letters with a break between each two stay those letters.
   claim if parts.all(letters => letters.size <= 1) {
     shapes_of(result) == parts.flat_map(letters => letters)
+  }
+
+  // Each shape has its own width, and the kern that it has with the next one, even across a break.
+  claim every at, placed in result {
+    placed.width == face.widths.width(placed.glyph)
+      and placed.gap
+        == if at + 1 == result.size {
+          0
+        } else {
+          face.kerns.find(Pair { left: placed.glyph, right: result[at + 1].glyph }) else 0
+        }
   }
 
   claim terminates
