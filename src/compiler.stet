@@ -1,5 +1,6 @@
 // Turns a source into a font, and explains the rules that can't be part of one.
 import ./font { Font, spell }
+import ./metrics_file
 import ./names { Name }
 import ./pairs { Glyph, Pair, PairTable, Rule }
 import ./replacements { Endless, Replacement }
@@ -14,6 +15,11 @@ pub fn compile(written: Source) -> Compiled {
     result.font.names == written.names
       and result.font.replacements.by_pair.has_just(rules_in(written.replacements))
       and result.font.kerns.has_just(rules_in(written.kerns))
+  }
+
+  // The font is one that its file gives back.
+  claim if succeeds and written.is_whole() and written.names.all(names.reads_back) {
+    metrics_file.is_whole(result.font)
   }
 
   // Rules are only refused if a pair is written twice, or one doesn't end in time.

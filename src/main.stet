@@ -5,6 +5,7 @@ import ./compiler
 import ./decompiler
 import ./font { Font }
 import ./metrics_file
+import ./names
 import ./report
 import ./setting
 import ./source { Mistake }
@@ -61,6 +62,13 @@ fn run(command: Command) {
 fn compile_file(rules: cli.File, out: cli.File) -> Text {
   // Nothing is saved unless the rules compiled.
   claim before io.save(_, _, _) { compiler.compile returned _ }
+
+  // The file that's saved is read back as the font that was compiled, whose error is reported.
+  claim before io.save(_, file, _) {
+    last compiler.compile returned compiled
+      and metrics_file.is_file_of(file, compiled.font)
+      and if compiled.font.names.all(names.reads_back) { metrics_file.is_whole(compiled.font) }
+  }
 
   if io.is_same_file(rules.path(), out.path()) {
     fail unusable("{out.text()}: the metrics file would overwrite the rules")

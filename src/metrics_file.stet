@@ -106,9 +106,7 @@ fn read_font(body: [u8]) -> Font {
 // ## Names
 
 spec fn are_readable(glyph_names: [Name]) -> Bool {
-  every at, name in glyph_names {
-    names.parse("{name}") == name and not glyph_names[..at].has(name)
-  }
+  every at, name in glyph_names { names.reads_back(name) and not glyph_names[..at].has(name) }
 }
 
 spec fn name_bytes(name: Name) -> List<u8> { leb128.encoding("{name}".size) + "{name}".bytes }
@@ -151,7 +149,7 @@ fn read_names(edit input: Cursor) -> List<Name> {
     prove every saved: List<Name> {
       if are_readable(saved) and (old input.rest).starts_with(names_bytes(saved)) {
         input.rest.starts_with(name_bytes(saved[at]))
-          and names.parse("{saved[at]}") == saved[at]
+          and names.reads_back(saved[at])
           and not found.has(saved[at])
       }
     }
@@ -167,7 +165,7 @@ fn read_names(edit input: Cursor) -> List<Name> {
 
 fn read_name(edit input: Cursor) -> Name {
   claim every name: Name {
-    if names.parse("{name}") == name and (old input.rest).starts_with(name_bytes(name)) {
+    if names.reads_back(name) and (old input.rest).starts_with(name_bytes(name)) {
       succeeds and result == name and old input.rest == name_bytes(name) + input.rest
     }
   }

@@ -37,3 +37,6 @@ fn is_visible_alone(c: Char) -> Bool {
   is_mark = unicode.category(c) is :nonspacing_mark | :spacing_mark | :enclosing_mark
   unicode.is_printable(c) and not (c.is_space() or is_mark or unicode.is_default_ignorable(c))
 }
+
+// Whether the name's spelling is read as that name. names.tests tries this on every letter.
+pub spec fn reads_back(name: Name) -> Bool { parse("{name}") == name }

@@ -18,3 +18,13 @@ test "a letter that can't be seen is spelled by its code" {
 }
 
 test "a letter's spelling reads back" (c: Char) { expect parse("{Name.letter(c)}") == :letter(c) }
+
+// The proof about the file assumes this, and `decompile` also needs each name to be one word.
+test "every letter's spelling is one word, and reads back" {
+  set_time_limit(120s)
+  for code in 0..=0x10ffff {
+    c = Char.of(u32(code)) else continue
+    spelling = "{Name.letter(c)}"
+    expect parse(spelling) == :letter(c) and not spelling.chars.any(one => one.is_space())
+  }
+}

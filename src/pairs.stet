@@ -82,6 +82,10 @@ pub fn build<A: Key + Plain>(glyph_count: Size, rules: [Rule<A>]) -> PairTable<A
     result.list_of.size == glyph_count and result.has_just(rules)
   }
 
+  claim if succeeds {
+    every list in result.lists { is_from(list, rules) }
+  }
+
   claim if fails conflict { conflict.is_in(rules) }
 
   rules_of = rules_by_left(glyph_count, rules)
@@ -91,7 +95,7 @@ pub fn build<A: Key + Plain>(glyph_count: Size, rules: [Rule<A>]) -> PairTable<A
   var list_of = List<Size>()
   for left, positions in rules_of {
     invariant every at, entry in by_instructions.entry_list() {
-      entry.value == at and is_ascending(entry.key)
+      entry.value == at and is_ascending(entry.key) and is_from(entry.key, rules)
     }
 
     invariant every shared, list in by_rules {
@@ -159,6 +163,15 @@ spec fn are_rules_of<A>(positions: [Size], rules: [Rule<A>], left: Glyph) -> Boo
     position < rules.size and rules[position].lefts.has(left) and every i in 0..j {
       positions[i] < position
         or (positions[i] == position and has_twice(rules[position].lefts, left))
+    }
+  }
+}
+
+// Whether each instruction is taken from some rule.
+pub spec fn is_from<A: Key + Plain>(list: [Instruction<A>], rules: [Rule<A>]) -> Bool {
+  every instruction in list {
+    any rule in rules {
+      rule.rights.has(instruction.right) and rule.action == instruction.action
     }
   }
 }

@@ -14,6 +14,21 @@ pub data Source {
   kerns: List<Located<Gap>> = [],
 }
 
+// Whether each glyph is declared once, with a width, and the rules bring in no others.
+pub spec fn Source.is_whole(self) -> Bool {
+  @widths.size == @names.size
+    and (every at, name in @names { not @names[..at].has(name) })
+    and (every located in @replacements {
+      located.rule.action.glyph < @names.size and located.is_within(@names.size)
+    })
+    and every located in @kerns { located.is_within(@names.size) }
+}
+
+spec fn Located.is_within<A>(self, glyph_count: Int) -> Bool {
+  (every left in @rule.lefts { left < glyph_count })
+    and every right in @rule.rights { right < glyph_count }
+}
+
 pub data Located<A> { line: Int, rule: Rule<A> }
 
 // Something that the typesetter has to mend.
@@ -21,9 +36,19 @@ pub data Mistake { line: Int, message: Text }
 
 type Reader { line: Int = 0, glyph_of: Map<Name, Glyph> = Map(), source: Source = Source {} }
 
+spec fn Reader.is_whole(self) -> Bool {
+  @source.is_whole()
+    and (every _, glyph in @glyph_of { glyph < @source.names.size })
+    and every name in @source.names { @glyph_of.has(name) }
+}
+
 pub fn parse(file: [u8]) -> Source {
+  claim if succeeds { result.is_whole() }
+
   var reader = Reader {}
   for bytes in (file.strip_prefix("\u{feff}") else file).split('\n') {
+    invariant reader.is_whole()
+
     reader.line += 1
     line = bytes.utf8() else fail reader.mistake("this line isn't UTF-8 text")
     (statement, _comment) = line.cut_text("//")
@@ -51,6 +76,8 @@ fn Reader.read_capacity(edit self, words: [Str]) {
 }
 
 fn Reader.read_glyph(edit self, words: [Str]) {
+  claim if succeeds and (old self).is_whole() { @is_whole() }
+
   [spelling, width] = words else fail @mistake("expected: glyph NAME WIDTH")
   name = @name(spelling)
   if @glyph_of.has(name) { fail @mistake("the glyph \"{name}\" was already declared") }
@@ -60,6 +87,8 @@ fn Reader.read_glyph(edit self, words: [Str]) {
 }
 
 fn Reader.read_replacement(edit self, words: [Str]) {
+  claim if succeeds and (old self).is_whole() { @is_whole() }
+
   usage = "expected: replace LEFT... and RIGHT... with NAME [keeping left|right|both]"
   (lefts, rights, rest) = split_rule(words, "with") else fail @mistake(usage)
   keep: Keep = match rest {
@@ -72,6 +101,8 @@ fn Reader.read_replacement(edit self, words: [Str]) {
 }
 
 fn Reader.read_kern(edit self, words: [Str]) {
+  claim if succeeds and (old self).is_whole() { @is_whole() }
+
   some((lefts, rights, [units])) =
     split_rule(words, "by") else fail @mistake("expected: kern LEFT... and RIGHT... by UNITS")
   gap = i32(@number(units, "a kern", i32.min_value(), i32.max_value()))
@@ -87,6 +118,8 @@ fn split_rule(words: [Str], ending: Str) -> ([Str], [Str], [Str])? {
 }
 
 fn Reader.rule<A: Plain>(self, lefts: [Str], rights: [Str], action: A) -> Located<A> {
+  claim if succeeds and @is_whole() { result.is_within(@source.names.size) }
+
   rule = Rule {
     lefts: lefts.map(left => @glyph(left)),
     rights: rights.map(right => @glyph(right)),
