@@ -18,3 +18,8 @@ can share its kerns with Á even if only A has a ligature.
 
 A *list* is the number of its instructions, and then two numbers for each: the glyph on the right of
 the pair, and the action. The glyphs are in strictly ascending order.
+
+A file comes back from being decompiled and compiled just if it's laid out as `compile` does it.
+Each number is then as short as it can be, and only a letter that can't be seen is spelled by its
+code. The width entries are in strictly ascending order, and all are used. The lists all differ, are
+all used, and are in the order that glyphs first pick them. Other layouts are read too.

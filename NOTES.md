@@ -1,6 +1,11 @@
 # Notes
 
 ## Open questions
+- **What should `decompile` do with a file that another program laid out?** FORMAT.md allows files
+  that `compile` never writes, such as one with an unused width entry, and no source can give their
+  bytes back as rule 5 asks. So `decompile` fails on one, with exit code 1 and a message. It still
+  prints the rules, which set every word the same, and `set` still accepts the file. The other
+  choices are to refuse such files altogether, or to limit rule 5 to files that `compile` wrote.
 - **Should a gap still be adjusted across a break?** SPEC.md only forbids ligatures there. Kerns do
   apply, since the f and l of `Auf|lage` are just the letters that need one. Replacements that keep
   a letter count as ligatures, and don't apply.

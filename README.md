@@ -36,7 +36,9 @@ Build it with `stet release -o out/ligc`. Then:
 
 In a word, `|` marks a break, and `\|` and `\\` are the letters `|` and `\`. Put `--` before words
 that begin with a hyphen. The exit code is 1 if the rules, the metrics file or a word is refused, and
-2 for a wrong command line or a file that can't be read or written.
+2 for a wrong command line or a file that can't be read or written. If another program laid a file
+out in a way that `compile` wouldn't, `decompile` prints its rules, says that they would compile to
+different bytes, and exits with 1.
 
 ## Writing rules
 

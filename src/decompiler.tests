@@ -1,6 +1,9 @@
+import crc
+import leb128
 import ./compiler
-import ./metrics_file
+import ./pairs { Glyph, Pair }
 import ./replacements { Keep }
+import ./setting
 import ./source
 import ./widths { Width }
 
@@ -70,8 +73,126 @@ test "a decompiled file compiles to the same bytes" (
 
   file = file_of(text)
   expect file_of(decompile(metrics_file.decode(file))) == file
+  expect comes_back(file, metrics_file.decode(file))
 }
 
 test "an empty font comes back too" {
   expect decompile(metrics_file.decode(file_of(""))) == "width-table 256\n"
+}
+
+// ## Files that another program wrote
+
+fn sealed(body: [u8]) -> List<u8> {
+  var file = concat(["LIGM\u{1}", body])
+  file.put_be32(crc.crc32(0, file))
+  file
+}
+
+// Checks that the rules of an accepted file give the same font, and the same bytes just if
+// `comes_back` says so.
+fn expect_faithful(file: [u8], face: Font) {
+  again = file_of(decompile(face))
+  expect comes_back(file, face) == (again == file)
+
+  remade = metrics_file.decode(again)
+  expect comes_back(again, remade) and remade.names == face.names
+  expect remade.widths.capacity == face.widths.capacity
+  glyphs = List.filled_by(face.names.size, glyph => Glyph(glyph))
+  for left in glyphs {
+    for right in glyphs {
+      pair = Pair { left, right }
+      expect remade.replacements.by_pair.find(pair) == face.replacements.by_pair.find(pair)
+      expect remade.kerns.find(pair) == face.kerns.find(pair)
+
+      word: setting.Parts = [[left], [right], [left, right] + glyphs]
+      expect setting.set(remade, word) == setting.set(face, word)
+    }
+  }
+}
+
+// The parts of a file of the letters a and b, as `compile` would write them.
+data Body {
+  glyphs: List<u8> = [2, 1, 'a', 1, 'b'],
+  widths: List<u8> = [3, 2, 50, 100, 1, 0],
+  replacements: List<u8> = [2, 1, 1, 4, 0, 0, 1],
+  kerns: List<u8> = [2, 1, 0, 5, 1, 0, 7, 0, 1],
+}
+
+fn Body.bytes(self) -> List<u8> { @glyphs + @widths + @replacements + @kerns }
+
+test "a file that's laid out another way keeps its font, and isn't said to come back" {
+  usual = sealed(Body {}.bytes())
+  expect comes_back(usual, metrics_file.decode(usual))
+
+  body = each(
+    Body { widths: [3, 3, 100, 50, 7, 0, 1] },     // out of order, and one unused
+    Body { widths: [3, 2, 100, 50, 0, 1] },        // out of order
+    Body { widths: [3, 3, 7, 50, 100, 2, 1] },     // unused
+    Body { widths: [3, 2, 50, 50, 0, 1] },         // repeated
+    Body { widths: [0x83, 0, 2, 50, 100, 1, 0] },  // padded
+    Body { glyphs: [2, 1, 'a', 6, 'U', '+', '0', '0', '6', '2'] },
+    Body { replacements: [2, 0, 1, 1, 4, 1, 0] },  // out of order
+    Body { replacements: [2, 0, 1, 0, 1, 0, 0] },  // unused, and would loop
+    Body { kerns: [2, 1, 0, 5, 1, 0, 5, 0, 1] },   // repeated
+  )
+  file = sealed(body.bytes())
+  face = metrics_file.decode(file)
+  expect not comes_back(file, face)
+  expect_faithful(file, face)
+}
+
+test "with any one byte changed and a new checksum, a file is refused or keeps its font" {
+  set_time_limit(120s)
+  for at in 0..Body {}.bytes().size {
+    for byte in 0..256 {
+      var body = Body {}.bytes()
+      body[at] = u8(byte)
+      file = sealed(body)
+      face = metrics_file.decode(file) catch _ { continue }
+      expect_faithful(file, face)
+    }
+  }
+}
+
+// A table for three glyphs. Its numbers are taken modulo whatever they pick from.
+data DrawnTable<T> { first: T, others: List<T>, picks: [u8; 3] }
+type DrawnList<T> = [T?; 3]
+type ReplacementCode = Int where 0 <= it < 3 * 4
+
+fn put_lists<T: Plain>(edit out: List<u8>, drawn: DrawnTable<DrawnList<T>>, code_of: fn(T) -> u64) {
+  count = 1 + drawn.others.size
+  leb128.put(edit out, u64(count))
+  for at in 0..count {
+    list = if at == 0 { drawn.first } else { drawn.others[at - 1] }
+    out.push(u8(list.count(action => action is not none)))
+    for right, action in list {
+      some(one) = action else continue
+      out.push(u8(right))
+      leb128.put(edit out, code_of(one))
+    }
+  }
+
+  for pick in drawn.picks { leb128.put(edit out, u64(Int(pick) % count)) }
+}
+
+test "a file with any tables keeps its font" (
+  entries: [Width; 4],
+  entry_picks: [u8; 3],
+  replaced: DrawnTable<DrawnList<ReplacementCode>>,
+  kerned: DrawnTable<DrawnList<i32>>,
+) {
+  var body: List<u8> = [3, 1, 'a', 1, '/', 2, 'a', 'a', 5, 4]
+  for width in entries { leb128.put(edit body, u64(width)) }
+  for pick in entry_picks { body.push(pick % 4) }
+  put_lists(edit body, replaced, code => u64(code))
+  put_lists(edit body, kerned, gap => leb128.zigzag(gap))
+
+  file = sealed(body)
+  face = metrics_file.decode(file) catch bad {
+    expect bad is :endless
+    return
+  }
+
+  for glyph, pick in entry_picks { expect face.widths.width(glyph) == entries[pick % 4] }
+  expect_faithful(file, face)
 }

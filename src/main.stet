@@ -28,7 +28,7 @@ Output is cli.Cli { out as "-o --out" }
 
 data Failure { exit_code: u8, message: Text }
 
-// The rules, the metrics file or a word was refused.
+// The rules, the metrics file or a word was refused, or a file wouldn't come back from its rules.
 fn refused(message: Str) -> Failure { Failure { exit_code: 1, message } }
 
 // The command line was wrong, or a file couldn't be read or written.
@@ -50,14 +50,14 @@ fn main() -> u8 {
 }
 
 fn run(command: Command) {
-  text = match command {
-    :compile(rules, output) => compile_file(rules, output.out)
-    :set(metrics, words) => set_words(load(metrics), words)
-    :decompile(metrics) => decompiler.decompile(load(metrics))
+  match command {
+    :compile(rules, output) => print(compile_file(rules, output.out))
+    :set(metrics, words) => print(set_words(decode(metrics, io.read(metrics.path())), words))
+    :decompile(metrics) => decompile_file(metrics)
   }
-
-  io.with_stdout(add => add(text))
 }
+
+fn print(text: Str) { io.with_stdout(add => add(text)) }
 
 fn compile_file(rules: cli.File, out: cli.File) -> Text {
   // Nothing is saved unless the rules compiled.
@@ -85,8 +85,18 @@ fn located(rules: cli.File, mistake: Mistake) -> Failure {
   refused("{rules.text()}:{mistake.line}: {mistake.message}")
 }
 
-fn load(metrics: cli.File) -> Font {
+// The rules are printed even if they wouldn't give the same file, so that any font can be edited.
+fn decompile_file(metrics: cli.File) {
   file = io.read(metrics.path())
+  face = decode(metrics, file)
+  print(decompiler.decompile(face))
+  if not decompiler.comes_back(file, face) {
+    reason = "these rules set words as the file does, but would compile to different bytes"
+    fail refused("{metrics.text()}: {reason}")
+  }
+}
+
+fn decode(metrics: cli.File, file: [u8]) -> Font {
   metrics_file.decode(file) catch bad { fail refused("{metrics.text()}: {bad.message}") }
 }
 

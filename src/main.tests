@@ -3,6 +3,7 @@ import server/scenarios {
   CommandResult, check_all_or_nothing, check_concurrent, read_file, read_file_bytes, run_command,
   write_file,
 }
+import crc
 import shlex
 import ./model { Draft, Glyph, Glyphs, Group, Line, Word, spell }
 
@@ -69,6 +70,26 @@ test "decompile prints rules that compile to the same file" with scenarios {
     write_file("again.lig", run_command("decompile press.lgm").stdout)
     expect run_command("compile again.lig -o again.lgm").exit_code == 0
     expect read_file_bytes("again.lgm") == read_file_bytes("press.lgm")
+  })
+}
+
+test "decompile says so if a file wouldn't come back, and still prints its rules" with scenarios {
+  // The width entries are 100, 50 and 7, and the last is unused.
+  var file = concat(["LIGM"])
+  file.extend([1, 2, 1, 'a', 1, 'b', 3, 3, 100, 50, 7, 0, 1, 1, 0, 0, 0, 1, 0, 0, 0])
+  file.put_be32(crc.crc32(0, file))
+  stdout = "width-table 3\n\nglyph a 100\nglyph b 50\n"
+  stderr = "ligc: other.lgm: these rules set words as the file does, but would compile to different bytes\n"
+  with_press(() => {
+    write_file("other.lgm", file)
+    expect run_command("decompile other.lgm") == CommandResult { exit_code: 1, stdout, stderr }
+
+    write_file("again.lig", stdout)
+    expect run_command("compile again.lig -o again.lgm").exit_code == 0
+    expect run_command("decompile again.lgm") == CommandResult { stdout }
+    sample = run_command("set other.lgm ab")
+    expect sample.stdout.starts_with("ab: a b = 150\n")
+      and sample == run_command("set again.lgm ab")
   })
 }
 
@@ -272,6 +293,12 @@ test "a drawn source gives the model's shapes, widths and error, through its fil
     }
 
     expect_true_samples(draft, stored, samples)
+
+    decompiled = run_command("decompile drawn.lgm")
+    write_file("again.lig", decompiled.stdout)
+    expect decompiled.exit_code == 0
+      and run_command("compile again.lig -o again.lgm").exit_code == 0
+    expect read_file_bytes("again.lgm") == read_file_bytes("drawn.lgm")
   })
 }
 
