@@ -26,6 +26,9 @@ type Words = List<Text> where it.size > 0
 Command is cli.Cli
 Output is cli.Cli { out as "-o --out" }
 
+// Only `compile_file` changes a file, so its claims cover all that's saved.
+claim never uses files except [files.read, compile_file]
+
 data Failure { exit_code: u8, message: Text }
 
 // The rules, the metrics file or a word was refused, or a file wouldn't come back from its rules.
@@ -60,7 +63,8 @@ fn run(command: Command) {
 fn print(text: Str) { io.with_stdout(add => add(text)) }
 
 fn compile_file(rules: cli.File, out: cli.File) -> Text {
-  // Nothing is saved unless the rules compiled.
+  // Nothing is saved unless the rules compiled, and then only by a save that's all or nothing.
+  claim never uses files except [files.read, io.save]
   claim before io.save(_, _, _) { compiler.compile returned _ }
 
   // The file that's saved is read back as the font that was compiled, whose error is reported.

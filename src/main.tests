@@ -110,6 +110,7 @@ test "a loop is shown, and the old file is kept" with scenarios {
 table Refusal | arguments: Str                     | exit_code: u8 | message: Str {
   no_letter   | "set press.lgm fit fix"            | 1             | `fix: the font has no letter "x"`
   bad_escape  | `set press.lgm 'f\i'`              | 1             | `f\i: a \ has to be followed by | or \`
+  bad_rule    | "compile bad.lig -o press.lgm"     | 1             | "bad.lig:2: expected: width-table ENTRIES"
   not_metrics | "decompile press.lig"              | 1             | "press.lig: this isn't a metrics file"
   no_rules    | "compile gone -o press.lgm"        | 2             | "gone: no such file or folder"
   no_metrics  | "set gone a"                       | 2             | "gone: no such file or folder"
@@ -118,12 +119,14 @@ table Refusal | arguments: Str                     | exit_code: u8 | message: St
 
 test "each refusal has its message and exit code" with scenarios {
   with_press(() => {
+    write_file("bad.lig", "glyph a 1\nwidth-table")
+    before = read_file_bytes("press.lgm")
     for refusal in Refusal.all {
       expect run_command(refusal.arguments)
         == CommandResult { exit_code: refusal.exit_code, stderr: "ligc: {refusal.message}\n" }
     }
 
-    expect read_file("press.lig") == press
+    expect read_file("press.lig") == press and read_file_bytes("press.lgm") == before
     expect ["", "set press.lgm", "compile press.lig"].all(line => run_command(line).exit_code == 2)
   })
 }
