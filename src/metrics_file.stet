@@ -380,11 +380,7 @@ spec fn numbers_bytes(numbers: [Size]) -> List<u8> {
 fn put_numbers(edit out: List<u8>, numbers: [Size]) {
   claim out == old out + numbers_bytes(numbers)
 
-  for at, number in numbers {
-    invariant out == old out + numbers_bytes(numbers[..at])
-
-    put_number(edit out, number)
-  }
+  for number in numbers { put_number(edit out, number) }
 }
 
 fn put_number(edit out: List<u8>, number: Size) { leb128.put(edit out, u64(number)) }

@@ -213,10 +213,6 @@ fn instructions_from<A: Key + Plain>(
       positions[..done].has(rule) and rules[rule].rights.has(right)
     }
 
-    invariant every rule in positions[..done] {
-      every right in rules[rule].rights { rule_for.get(right) == rule }
-    }
-
     for at, right in rules[position].rights {
       invariant every glyph, rule in rule_for {
         (positions[..done].has(rule) and rules[rule].rights.has(glyph))

@@ -33,11 +33,6 @@ pub fn alphabet(face: Font) -> Map<Char, Glyph> {
 
   var letters = Map<Char, Glyph>()
   for glyph, name in face.names {
-    invariant every c, earlier in letters { face.names.get(earlier) == :letter(c) }
-    invariant every earlier in face.names[..glyph] {
-      if earlier is :letter(c) { letters.has(c) }
-    }
-
     if name is :letter(c) { letters[c] = glyph }
   }
 
@@ -52,8 +47,6 @@ pub fn split(word: Str, letters: Map<Char, Glyph>) -> Parts {
   spec whole = parts_in(word.chars.remaining(), letters, [])
   var parts: Parts = [[]], is_escaped = false
   for c in word.chars {
-    invariant parts.size > 0
-
     spec unread = if is_escaped {
       ['\\'] + _rest.chars.remaining()
     } else {

@@ -170,7 +170,6 @@ proof fn outlasts(by_pair: PairTable<Replacement>, pair: Pair, next: Pair, count
     } else {
       rest = unread(by_pair, word, replaced.count)
       counts_add_up(by_pair, word, replaced.count, count - replaced.count)
-      prove rest == [next.left, next.right] + rest[2..]
       stays_unfinished(
         by_pair,
         [next.left, next.right],
@@ -199,7 +198,6 @@ proof fn loop_never_ends(by_pair: PairTable<Replacement>, cycle: [Pair]) {
   claim every pair in cycle { never_ends(by_pair, pair) }
   claim not all_end(by_pair)
 
-  loop_outlasts(by_pair, cycle, 0, max_steps)
   prove every at in 0..cycle.size { never_ends(by_pair, cycle[at]) } by {
     prove every replaced: Count { not ends_within(by_pair, cycle[at], replaced.count) } by {
       loop_outlasts(by_pair, cycle, at, replaced.count)
