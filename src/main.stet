@@ -67,7 +67,7 @@ fn compile_file(rules: cli.File, out: cli.File) -> Text {
   claim never uses files except [files.read, io.save]
   claim before io.save(_, _, _) { compiler.compile returned _ }
 
-  // The file that's saved is read back as the font that was compiled, whose error is reported.
+  // What's saved meets `decode`'s condition for giving the compiled font back, if names read back.
   claim before io.save(_, file, _) {
     last compiler.compile returned compiled
       and metrics_file.is_file_of(file, compiled.font)
