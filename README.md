@@ -69,17 +69,17 @@ between the finished shapes. Rules that would never finish are rejected:
 
 ## What's proved, and what's only tested
 
-The proofs begin once a source's text has been read as glyphs and rules, and stop before anything is
-printed. They don't rule out a panic, or running out of memory.
+The proofs begin once a source's text has been read as glyphs and rules, and stop before anything
+is printed. They don't rule out a panic, or running out of memory.
 
 Proved:
 - **Breaks.** A word is split at just the breaks that you marked, in any font and with any escapes.
   Each part gets just the shapes that it would get alone.
-- **Shapes.** Those are the shapes that come of making one replacement at a time, from left to right.
-  Each has its width from the table, and its kern with the next shape.
+- **Shapes.** Those are the shapes that come of making one replacement at a time, from left to
+  right. Each has its width from the table, and its kern with the next shape.
 - **Loops.** Replacements are accepted just if every pair is finished within 1,000,000 of them, and
-  that check ends. Setting any word then ends too, whether the rules came from a source or a file. In
-  a loop that's found, each pair does lead to the next, and none would ever be finished.
+  that check ends. Setting any word then ends too, whether the rules came from a source or a file.
+  In a loop that's found, each pair does lead to the next, and none would ever be finished.
 - **Shared lists.** Looking up a pair gives just the replacement and the kern that were written for
   it, and none if there were none. Once a source has been read, it's only refused if a pair is
   written twice or isn't finished in time.
@@ -87,21 +87,21 @@ Proved:
   that is 0, one is exactly that far. The table is within its size, and no table of that many
   whole-unit widths has a smaller largest error.
 - **The file.** The bytes that `compile` saves are accepted, and read as the names, widths,
-  replacements and kerns that were compiled. This assumes that a name's spelling reads back, which is
-  only tested, though on every letter that there is.
-- **Your files.** Only `compile` changes a file, and only after the rules have compiled. A file whose
-  checksum doesn't match is never accepted.
+  replacements and kerns that were compiled. This assumes that a name's spelling reads back, which
+  is only tested, though on every letter that there is.
+- **Your files.** Only `compile` changes a file, and only after the rules have compiled. A file
+  whose checksum doesn't match is never accepted.
 
 Only tested:
-- Reading a source, passing each command's steps from one to the next, and all that's printed: shapes,
-  gaps, totals, the largest error, and a loop's steps and line numbers. The whole command is compared
-  with a plain model ([src/model.tests](src/model.tests)), on generated sources whose rules have
-  groups of up to four of seven glyphs.
+- Reading a source, passing each command's steps from one to the next, and all that's printed:
+  shapes, gaps, totals, the largest error, and a loop's steps and line numbers. The whole command is
+  compared with a plain model ([src/model.tests](src/model.tests)), on generated sources whose rules
+  have groups of up to four of seven glyphs.
 - A pair that's written twice is always refused, and glyphs with the same instructions share a list.
 - The bytes are the ones that FORMAT.md describes.
 - Decompiling a compiled file and compiling it again gives the same bytes. For a file that another
-  program laid out, it gives a font that sets words the same, and `decompile` fails just if the bytes
-  would differ.
+  program laid out, it gives a font that sets words the same, and `decompile` fails just if the
+  bytes would differ.
 - A file that's cut short, has a bit flipped or has malformed tables is refused.
 - A crash or a failing disk never leaves half of a metrics file.
 
