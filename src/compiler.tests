@@ -1,3 +1,5 @@
+import tasks
+
 const glyphs = "glyph a 500\nglyph b 507\nglyph c 300\nglyph d 302\n"
 
 fn compiled(rules: Str) -> Compiled { compile(source.parse("{glyphs}{rules}")) }
@@ -59,4 +61,36 @@ test "rules that run away aren't called a loop" {
 
   message = `"a g18" would take more than 1,000,000 replacements to set`
   expect mistake_in(rules) == Mistake { line: 111, message }
+}
+
+// ## Large groups
+
+const group_size = 1500
+
+// Returns the names of a group's glyphs, with spaces between them.
+fn group(prefix: Str) -> Text { List.filled_by(group_size, n => "{prefix}{n}").join(" ") }
+
+fn declared(prefix: Str) -> Text {
+  group(prefix).words().map(name => "glyph {name} 1\n").join("")
+}
+
+// Compiles the rules and reads their file, in less memory than 4 bytes for each pair of two groups.
+fn mistake_in_little_memory(rules: Str) -> Mistake? {
+  tasks.isolated(limits: tasks.Limits { memory: 8 << 20 }, () => {
+    face = (compiled(rules) catch mistake { return mistake }).font
+    _ = metrics_file.decode(metrics_file.encode(face))
+    none
+  })
+}
+
+test "a rule with two large groups takes little memory" {
+  rules = declared("g") + "replace {group("g")} and {group("g")} with a\n"
+  expect mistake_in_little_memory(rules) is none
+}
+
+test "a loop beside two large groups is shown in little memory" {
+  var rules = "replace a and a with a keeping left\n" + declared("g")
+  rules.add("replace {group("g")} and {group("g")} with a\n")
+  for name in group("g").words() { rules.add("replace {name} and a with b\n") }
+  expect mistake_in_little_memory(rules)?.line == 5
 }
