@@ -94,3 +94,41 @@ test "a loop beside two large groups is shown in little memory" {
   for name in group("g").words() { rules.add("replace {name} and a with b\n") }
   expect mistake_in_little_memory(rules)?.line == 5
 }
+
+table Side | is_large: Bool {
+  a        | false
+  b        | false
+  g        | true
+  h        | true
+}
+
+fn Side.spelled(self) -> Text {
+  if @is_large { group(@name) } else { @name }
+}
+
+fn Side.first(self) -> Text {
+  if @is_large { "{@name}0" } else { @name }
+}
+
+// `is_spread` gives each left glyph a line of its own, if that keeps the source small.
+data LargeRule { lefts: Side, rights: Side, new: Side, keep: replacements.Keep, is_spread: Bool }
+type LargeRules = List<LargeRule> where it.size <= 4
+
+test "whatever rules large groups have, they take little memory" (drawn: LargeRules) {
+  set_time_limit(120s)
+  var rules = declared("g") + declared("h"), sides = Set<(Side, Side)>()
+  for rule in drawn {
+    if sides.has((rule.lefts, rule.rights)) { continue }
+    sides.add((rule.lefts, rule.rights))
+    rest = "and {rule.rights.spelled()} with {rule.new.first()} keeping {rule.keep.name}\n"
+    if rule.is_spread and not rule.rights.is_large {
+      for left in rule.lefts.spelled().words() { rules.add("replace {left} {rest}") }
+    } else {
+      rules.add("replace {rule.lefts.spelled()} {rest}")
+    }
+  }
+
+  if mistake_in_little_memory(rules) is some(mistake) {
+    expect mistake.message.contains("would be replaced forever")
+  }
+}
