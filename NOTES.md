@@ -40,5 +40,3 @@
 - Letters are matched by code point, so é and e with a combining accent are different.
 - If a word has a letter that the font lacks, `set` prints none of the words.
 - `compile` replaces an existing output, unless that is its own source.
-- Checking for loops takes about 50 bytes of memory for each pair that has a replacement, even if
-  their lists are shared. One `replace` with 3,000 glyphs on each side takes about 500 MB.

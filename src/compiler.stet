@@ -82,23 +82,23 @@ fn build<A: Key + Plain>(glyph_names: [Name], rules: [Located<A>], noun: Str) ->
 data Origin { line: Int, replacement: Replacement }
 
 fn explain(written: Source, endless: Endless) -> Mistake {
-  origins = origins_of(written)
   match endless {
     :runaway(pair) => {
       spelled = spell(written.names, [pair.left, pair.right])
       limit = replacements.max_steps.with_commas()
       message = "\"{spelled}\" would take more than {limit} replacements to set"
-      Mistake { line: origin_of(origins, pair).line, message }
+      Mistake { line: origins_of(written, [pair])[pair].line, message }
     }
     :cycle(cycle) => {
+      origins = origins_of(written, cycle)
       first = spell(written.names, [cycle[0].left, cycle[0].right])
       var message = "\"{first}\" would be replaced forever:"
       for at, pair in cycle {
         next = cycle[(at + 1) % cycle.size]
-        message.add("\n  {describe_step(written.names, pair, origin_of(origins, pair), next)}")
+        message.add("\n  {describe_step(written.names, pair, origins[pair], next)}")
       }
 
-      Mistake { line: origin_of(origins, cycle[0]).line, message: message + " again" }
+      Mistake { line: origins[cycle[0]].line, message: message + " again" }
     }
   }
 }
@@ -112,15 +112,20 @@ fn describe_step(glyph_names: [Name], pair: Pair, origin: Origin, next: Pair) ->
   "line {origin.line}: \"{from}\" becomes \"{spell(glyph_names, made)}\", which leads to \"{onward}\""
 }
 
-fn origins_of(written: Source) -> PairTable<Origin> {
-  rules = written.replacements.map(located => {
-    action = Origin { line: located.line, replacement: located.rule.action }
-    Rule { lefts: located.rule.lefts, rights: located.rule.rights, action }
-  })
+// Looks up just the wanted pairs, since rules with large groups have too many to keep.
+fn origins_of(written: Source, wanted: [Pair]) -> Map<Pair, Origin> {
+  wanted_pairs = Set.of(wanted)
+  wanted_lefts = Set.of(wanted.map(pair => pair.left))
+  var origins = Map<Pair, Origin>()
+  for located in written.replacements {
+    origin = Origin { line: located.line, replacement: located.rule.action }
+    for left in located.rule.lefts.filter(glyph => wanted_lefts.has(glyph)) {
+      for right in located.rule.rights {
+        pair = Pair { left, right }
+        if wanted_pairs.has(pair) { origins[pair] = origin }
+      }
+    }
+  }
 
-  pairs.build(written.names.size, rules) catch _ { panic("the same pairs were built before") }
-}
-
-fn origin_of(origins: PairTable<Origin>, pair: Pair) -> Origin {
-  origins.find(pair) else panic("only a pair with a rule can be endless")
+  origins
 }

@@ -25,7 +25,7 @@ pub type Replacements { pub readonly by_pair: PairTable<Replacement>, known: Pro
   claim all_end(@by_pair)
   claim are_consistent(@by_pair, @known)
   claim every pair: Pair {
-    if @by_pair.find(pair) is not none { @known.has(pair) }
+    if @by_pair.find(pair) is not none { @known.has(slot(@by_pair, pair)) }
   }
 
 // Why replacements were rejected.
@@ -38,7 +38,16 @@ type Steps = Int where 0 <= it <= max_steps
 // A pair takes `steps` replacements in all, after which `last` meets the rest of the word.
 data Outcome { last: Glyph, steps: Steps }
 
-type Outcomes = Map<Pair, Outcome>
+// Where a pair's instruction is. The left glyph matters to an outcome only through its list, so
+// pairs with one slot have one outcome, and the check's work grows with the instructions and not
+// the pairs.
+data Slot { list: Size?, right: Glyph }
+
+fn slot(by_pair: PairTable<Replacement>, pair: Pair) -> Slot {
+  Slot { list: by_pair.list_of.get(pair.left), right: pair.right }
+}
+
+type Outcomes = Map<Slot, Outcome>
 type Progress = settled(Outcome) | needs(Pair) | too_many_steps
 
 pub fn check(take by_pair: PairTable<Replacement>) -> Replacements {
@@ -49,19 +58,25 @@ pub fn check(take by_pair: PairTable<Replacement>) -> Replacements {
   claim if fails endless { endless.is_true_of(old by_pair) }
   claim terminates
 
-  var known = Outcomes()
+  var known = Outcomes(), checked_lists = Set<Size>()
   for left, list in by_pair.list_of {
-    for at, instruction in by_pair.lists[list] {
-      invariant every pair: Pair {
-        if pair.left < left and by_pair.find(pair) is not none { known.has(pair) }
+    invariant every earlier in by_pair.list_of[..left] { checked_lists.has(earlier) }
+    invariant every checked in checked_lists {
+      checked < by_pair.lists.size and every instruction in by_pair.lists[checked] {
+        known.has(Slot { list: checked, right: instruction.right })
       }
+    }
 
+    if checked_lists.has(list) { continue }
+    for at, instruction in by_pair.lists[list] {
       invariant every earlier in by_pair.lists[list][..at] {
-        known.has(Pair { left, right: earlier.right })
+        known.has(Slot { list, right: earlier.right })
       }
 
       settle(by_pair, edit known, Pair { left, right: instruction.right })
     }
+
+    checked_lists.add(list)
   }
 
   proof settled_pairs_end(by_pair, known)
@@ -73,9 +88,12 @@ pub fn check(take by_pair: PairTable<Replacement>) -> Replacements {
 fn settle(by_pair: PairTable<Replacement>, edit known: Outcomes, start: Pair) {
   proved require are_consistent(by_pair, known)
 
-  claim if succeeds { are_consistent(by_pair, known) and known.has(start) }
-  claim every pair: Pair {
-    if (old known).has(pair) { known.has(pair) }
+  claim if succeeds {
+    are_consistent(by_pair, known) and known.has(slot(by_pair, start))
+  }
+
+  claim every settled: Slot {
+    if (old known).has(settled) { known.has(settled) }
   }
 
   claim if fails endless { endless.is_true_of(by_pair) and not all_end(by_pair) }
@@ -84,9 +102,11 @@ fn settle(by_pair: PairTable<Replacement>, edit known: Outcomes, start: Pair) {
   var path: List<Pair> = [start], depth_of = Map<Pair, Size>()
   while path.last() is some(pair) {
     invariant are_consistent(by_pair, known)
-    invariant known.has(start) or path.first() == start
+    invariant known.has(slot(by_pair, start)) or path.first() == start
     invariant is_chain(by_pair, path)
-    invariant every visited, depth in depth_of { known.has(visited) or path.get(depth) == visited }
+    invariant every visited, depth in depth_of {
+      known.has(slot(by_pair, visited)) or path.get(depth) == visited
+    }
 
     // Each pass visits a new pair, of which there are only so many, or shortens the path.
     decreases (
@@ -97,7 +117,7 @@ fn settle(by_pair: PairTable<Replacement>, edit known: Outcomes, start: Pair) {
     depth_of[pair] = path.size - 1
     match progress(by_pair, known, pair) {
       :settled(found) => {
-        known[pair] = found
+        known[slot(by_pair, pair)] = found
         _ = path.pop()
       }
       :needs(next) => {
@@ -141,7 +161,11 @@ fn progress(by_pair: PairTable<Replacement>, known: Outcomes, pair: Pair) -> Pro
 }
 
 fn outcome(by_pair: PairTable<Replacement>, known: Outcomes, pair: Pair) -> Outcome? {
-  if by_pair.find(pair) is none { Outcome { last: pair.right, steps: 0 } } else { known.get(pair) }
+  if by_pair.find(pair) is none {
+    Outcome { last: pair.right, steps: 0 }
+  } else {
+    known.get(slot(by_pair, pair))
+  }
 }
 
 // Returns the glyphs that a run of letters becomes, if it has no break in it.
@@ -271,7 +295,9 @@ pub spec fn Endless.is_true_of(self, by_pair: PairTable<Replacement>) -> Bool {
 // Whether each known outcome follows from the others.
 spec fn are_consistent(by_pair: PairTable<Replacement>, known: Outcomes) -> Bool {
   every pair: Pair {
-    if known.get(pair) is some(found) { progress(by_pair, known, pair) == :settled(found) }
+    if known.get(slot(by_pair, pair)) is some(found) {
+      progress(by_pair, known, pair) == :settled(found)
+    }
   }
 }
 

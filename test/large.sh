@@ -40,3 +40,19 @@ awk 'BEGIN {
 "$PROGRAM" compile kerns.lig -o kerns.lgm > report
 grep -qx 'kerns: 1000000 pairs, as 10000 instructions in 10 lists' report
 round_trip kerns
+
+# One rule replaces ten billion pairs. They share one list, which is all that has to be checked.
+awk 'BEGIN {
+  print "glyph a 1\nglyph b 2"
+  for (i = 1; i < 100000; i++) print "glyph g" i, 1
+  printf "replace a"
+  for (i = 1; i < 100000; i++) printf " g%d", i
+  printf " and a"
+  for (i = 1; i < 100000; i++) printf " g%d", i
+  print " with b"
+}' > groups.lig
+"$PROGRAM" compile groups.lig -o groups.lgm > report
+grep -qx 'replacements: 10000000000 pairs, as 100000 instructions in 1 list' report
+"$PROGRAM" set groups.lgm aa > sample
+grep -qx 'aa: b = 2' sample
+round_trip groups

@@ -48,7 +48,7 @@ proof fn outcome_is_real(
 proof fn settled_pairs_end(by_pair: PairTable<Replacement>, known: Outcomes) {
   require are_consistent(by_pair, known)
   require every pair: Pair {
-    if by_pair.find(pair) is not none { known.has(pair) }
+    if by_pair.find(pair) is not none { known.has(slot(by_pair, pair)) }
   }
 
   claim all_end(by_pair)
@@ -93,7 +93,7 @@ proof fn needed_pair_is_reached(
 ) {
   require are_consistent(by_pair, known), progress(by_pair, known, pair) == :needs(next)
 
-  claim leads_to(by_pair, pair, next) and not known.has(next)
+  claim leads_to(by_pair, pair, next) and not known.has(slot(by_pair, next))
 
   if by_pair.find(pair) is some(replacement) {
     first = Pair { left: pair.left, right: replacement.glyph }
