@@ -13,6 +13,10 @@ test "widths that share an entry meet in the middle, rounded down" {
   expect fit([500, 278, 505], 2).largest_error([500, 278, 505]) == 3
 }
 
+test "a width that has an entry to itself is kept" {
+  expect fitted([100, 110, 111, 200, 210], 3) == [100, 110, 110, 205, 205]
+}
+
 test "the merging stops once the rest fit" {
   expect fitted([10, 12, 50, 52], 3) == [11, 11, 50, 52]
 }
