@@ -44,6 +44,9 @@ pub fn compile(written: Source) -> Compiled {
     }
   }
 
+  // A width only changes by sharing an entry, and then to the middle of those that share it.
+  claim if succeeds { result.font.widths.is_centered_on(written.widths) }
+
   // The table is no larger than was asked for, and no table of that size has a smaller error.
   claim if succeeds {
     result.font.widths.entries.size <= (written.capacity else 256)

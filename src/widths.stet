@@ -26,6 +26,8 @@ pub fn fit(wanted: [Width], capacity: Capacity) -> WidthTable {
     }
   }
 
+  claim result.is_centered_on(wanted)
+
   var ascending = wanted.sorted()
   ascending.dedup()
   least = least_tolerance(ascending, capacity)
@@ -48,6 +50,20 @@ pub fn WidthTable.largest_error(self, wanted: [Width]) -> Int {
 
   errors = List.filled_by(wanted.size, glyph => (@width(glyph) - wanted[glyph]).abs())
   errors.max() else 0
+}
+
+// Whether each entry is the middle of the widths that use it, so that one on its own is exact.
+pub spec fn WidthTable.is_centered_on(self, wanted: [Width]) -> Bool {
+  @entry_of.size == wanted.size and every narrowest, low in wanted {
+    every widest, high in wanted {
+      if @entry_of[widest] == @entry_of[narrowest]
+          and (every glyph, width in wanted {
+            if @entry_of[glyph] == @entry_of[narrowest] { low <= width <= high }
+          }) {
+        @width(narrowest) == (low + high) / 2
+      }
+    }
+  }
 }
 
 // Whether each width is within `tolerance` of some entry.
