@@ -85,7 +85,8 @@ Proved:
   written twice or isn't finished in time.
 - **Widths.** No compiled width is further from the one you wrote than the largest error, and unless
   that is 0, one is exactly that far. The table is within its size, and no table of that many
-  whole-unit widths has a smaller largest error.
+  whole-unit widths has a smaller largest error. Widths that share an entry get the middle of their
+  range, and one that has an entry to itself is exact.
 - **The file.** The bytes that `compile` saves are accepted, and read as the names, widths,
   replacements and kerns that were compiled. This assumes that a name's spelling reads back, which
   is only tested, though on every letter that there is.

@@ -35,10 +35,45 @@ pub fn fit(wanted: [Width], capacity: Capacity) -> WidthTable {
     if covers(rival, wanted, tolerance) { covers(rival, ascending, tolerance) }
   }
 
-  entries = cover(ascending, capacity, least) else panic("the least tolerance has a cover")
-  prove covers(entries, wanted, least)
-  entry_of = wanted.map(width => u8(nearest(entries, width)))
+  covering = cover(ascending, capacity, least) else panic("the least tolerance has a cover")
+  prove covers(covering, wanted, least)
+  entry_of = wanted.map(width => u8(nearest(covering, width)))
+
+  // A width may be nearer to the next run's entry than to its own, so the middles are found again.
+  entries = List.filled_by(covering.size, entry => middle_of(wanted, entry_of, entry))
   WidthTable { capacity, entries, entry_of }
+}
+
+// Returns the middle of the widths that use an entry, rounded down.
+fn middle_of(wanted: [Width], entry_of: [u8], entry: Int) -> Width {
+  proved require entry_of.size == wanted.size
+
+  claim any narrowest, low in wanted {
+    any widest, high in wanted {
+      entry_of[narrowest] == entry
+        and entry_of[widest] == entry
+        and result == (low + high) / 2
+        and every glyph, width in wanted {
+          if entry_of[glyph] == entry { low <= width <= high }
+        }
+    }
+  }
+
+  var narrowest = entry_of.find_where(used => used == entry) else panic("every entry is used")
+  var widest = narrowest
+  for glyph, width in wanted {
+    invariant 0 <= narrowest < wanted.size and 0 <= widest < wanted.size
+    invariant entry_of[narrowest] == entry and entry_of[widest] == entry
+    invariant every earlier in 0..glyph {
+      if entry_of[earlier] == entry { wanted[narrowest] <= wanted[earlier] <= wanted[widest] }
+    }
+
+    if entry_of[glyph] != entry { continue }
+    if width < wanted[narrowest] { narrowest = glyph }
+    if width > wanted[widest] { widest = glyph }
+  }
+
+  (wanted[narrowest] + wanted[widest]) / 2
 }
 
 // The furthest that any glyph's width in the table is from the one that was wanted.

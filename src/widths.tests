@@ -34,3 +34,14 @@ test "a full table uses its last entry" {
 test "a table of its own widths is the same table" (wanted: List<Width>, capacity: Capacity) {
   expect fit(fitted(wanted, capacity), capacity) == fit(wanted, capacity)
 }
+
+// `fit` panics on an entry that no width uses, and only an ascending table comes back from a
+// source.
+test "every small set of widths uses all of its entries, which ascend" {
+  for chosen in 0..1 << 13 {
+    wanted = List.filled_by(13, width => Width(width)).filter(width => ((chosen >> width) & 1) == 1)
+    for capacity in 1..=5 {
+      expect fit(wanted, capacity).entries == Set.of(fitted(wanted, capacity)).keys().sorted()
+    }
+  }
+}
