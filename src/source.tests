@@ -64,3 +64,10 @@ test "a letter saved as Latin-1 is reported with its line" {
     message: "this line isn't UTF-8 text",
   }
 }
+
+test "a source whose lines end with CR isn't taken for one long comment" {
+  expect parse(sample.replace("\n", "\r")) fails Mistake {
+    line: 1,
+    message: "a line has to end with LF or CR LF, but found U+000D",
+  }
+}
