@@ -71,3 +71,37 @@ test "a source whose lines end with CR isn't taken for one long comment" {
     message: "a line has to end with LF or CR LF, but found U+000D",
   }
 }
+
+// Each way that Unicode has to end a line.
+table LineEnd         | text: Str {
+  lf                  | "\n"
+  cr_lf               | "\r\n"
+  cr                  | "\r"
+  vertical_tab        | "\u{b}"
+  form_feed           | "\u{c}"
+  next_line           | "\u{85}"
+  line_separator      | "\u{2028}"
+  paragraph_separator | "\u{2029}"
+}
+
+data DrawnLine { has_glyph: Bool, has_comment: Bool, end: LineEnd }
+
+test "however lines end, no statement is silently lost" (lines: List<DrawnLine>) {
+  var text = "", declared = List<Name>()
+  for at, line in lines {
+    if line.has_glyph {
+      text.add("glyph g{at} 1")
+      declared.push(:shape("g{at}"))
+    }
+
+    if line.has_comment { text.add("// a comment") }
+    text.add(line.end.text)
+  }
+
+  written = parse(text) catch _ {
+    expect lines.any(line => line.end is not :lf | :cr_lf)
+    return
+  }
+
+  expect written.names == declared
+}
