@@ -51,12 +51,20 @@ pub fn parse(file: [u8]) -> Source {
 
     reader.line += 1
     line = bytes.utf8() else fail reader.mistake("this line isn't UTF-8 text")
+    if unicode.trim(line).chars.first_where(is_line_break) is some(c) {
+      fail reader.mistake("a line has to end with LF or CR LF, but found {Name.letter(c)}")
+    }
+
     (statement, _comment) = line.cut_text("//")
     reader.read_statement(unicode.words(statement))
   }
 
   reader.source
 }
+
+// An editor may start a new line at any of these, so a comment that ran on past one could hide a
+// rule.
+fn is_line_break(c: Char) -> Bool { c is '\n'..='\r' | '\u{85}' | '\u{2028}' | '\u{2029}' }
 
 fn Reader.read_statement(edit self, words: [Str]) {
   keyword = words.first() else return

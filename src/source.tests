@@ -24,6 +24,10 @@ test "a byte-order mark, CR LF and tabs make no difference" {
   expect parse("\u{feff}" + sample.replace("\n", "\r\n").replace(" ", "\t")) == parse(sample)
 }
 
+test "a page break between two lines makes no difference" {
+  expect parse(sample.replace("\n", "\n\u{c}")) == parse(sample)
+}
+
 table Wrong    | line: Str                            | message: Str {
   keyword      | "ligature f i"                       | "expected glyph, replace, kern or width-table, but found \"ligature\""
   no_width     | "glyph x"                            | "expected: glyph NAME WIDTH"
