@@ -42,3 +42,4 @@
 - Letters are matched by code point, so é and e with a combining accent are different.
 - If a word has a letter that the font lacks, `set` prints none of the words.
 - `compile` replaces an existing output, unless that is its own source.
+- If that output is standard output, as with `-o /dev/stdout`, the report goes to standard error.

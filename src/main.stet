@@ -54,13 +54,24 @@ fn main() -> u8 {
 
 fn run(command: Command) {
   match command {
-    :compile(rules, output) => print(compile_file(rules, output.out))
+    :compile(rules, output) => {
+      is_stdout_taken = is_stdout(output.out)
+      summary = compile_file(rules, output.out)
+      if is_stdout_taken { io.print_error(summary.trim_end()) } else { print(summary) }
+    }
     :set(metrics, words) => print(set_words(decode(metrics, io.read(metrics.path())), words))
     :decompile(metrics) => decompile_file(metrics)
   }
 }
 
 fn print(text: Str) { io.with_stdout(add => add(text)) }
+
+// Whether what's printed would end up in `out`. Nothing ends up in a terminal or in /dev/null.
+fn is_stdout(out: cli.File) -> Bool {
+  io.stat(out.path()) is some(found)
+    and found.kind is not :char_device
+    and io.is_same_file(out.path(), "/dev/stdout")
+}
 
 fn compile_file(rules: cli.File, out: cli.File) -> Text {
   // Nothing is saved unless the rules compiled, and then only by a save that's all or nothing.
