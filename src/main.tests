@@ -107,6 +107,26 @@ test "a loop is shown, and the old file is kept" with scenarios {
   })
 }
 
+test "a loop in a metrics file is shown too" with scenarios {
+  // f i becomes g i, and g i becomes f i.
+  var file = concat(["LIGM"])
+  file.extend([1, 3, 1, 'f', 1, 'g', 1, 'i', 1, 1, 9, 0, 0, 0])
+  file.extend([3, 1, 2, 6, 1, 2, 2, 0, 0, 1, 2, 1, 0, 0, 0, 0])
+  file.put_be32(crc.crc32(0, file))
+  stderr = """
+    ligc: loop.lgm: "f i" would be replaced forever:
+      "f i" becomes "g i", which leads to "g i"
+      "g i" becomes "f i", which leads to "f i" again
+
+    """
+  with_press(() => {
+    write_file("loop.lgm", file)
+    for command in ["set loop.lgm f", "decompile loop.lgm"] {
+      expect run_command(command) == CommandResult { exit_code: 1, stderr }
+    }
+  })
+}
+
 table Refusal | arguments: Str                     | exit_code: u8 | message: Str {
   no_letter   | "set press.lgm fit fix"            | 1             | `fix: the font has no letter "x"`
   bad_escape  | `set press.lgm 'f\i'`              | 1             | `f\i: a \ has to be followed by | or \`
