@@ -175,7 +175,30 @@ fn put_lists<T: Plain>(edit out: List<u8>, drawn: DrawnTable<DrawnList<T>>, code
   for pick in drawn.picks { leb128.put(edit out, u64(Int(pick) % count)) }
 }
 
-test "a file with any tables keeps its font" (
+// Returns the loop that `compile` shows for these replacements, without its line numbers.
+fn loop_in_source(drawn: DrawnTable<DrawnList<ReplacementCode>>) -> Text? {
+  spelled: List<Text> = ["a", "/", "aa"]
+  var lists = copy drawn.others
+  lists.insert(0, drawn.first)
+  var text = spelled.map(name => "glyph {name} 1\n").join("")
+  for left, pick in drawn.picks {
+    for right, action in lists[Int(pick) % lists.size] {
+      some(code) = action else continue
+      text.add("replace {spelled[left]} and {spelled[right]} with {spelled[code / 4]}")
+      text.add(" keeping {Keep.all[code % 4].name}\n")
+    }
+  }
+
+  _ = file_of(text) catch mistake {
+    var shown = copy mistake.message
+    for line in 1..=text.count("\n") { shown = shown.replace("line {line}: ", "") }
+    return shown
+  }
+
+  none
+}
+
+test "a file with any tables keeps its font, or has its loop shown" (
   entries: [Width; 4],
   entry_picks: [u8; 3],
   replaced: DrawnTable<DrawnList<ReplacementCode>>,
@@ -189,7 +212,7 @@ test "a file with any tables keeps its font" (
 
   file = sealed(body)
   face = metrics_file.decode(file) catch bad {
-    expect bad is :endless
+    expect bad is :endless and loop_in_source(replaced) == "{bad}"
     return
   }
 
