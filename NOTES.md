@@ -34,6 +34,7 @@
   reach it.
 - Lines end with LF or CR LF. Any other line break in the middle of one, such as a lone CR or U+2028,
   is a mistake, even in a comment.
+- A metrics file that has a loop is refused with the loop shown, by `decompile` as well as by `set`.
 - A width is from 0 to 2^31 - 1, and a kern from -2^31 to 2^31 - 1. Kerns are never rounded.
 - Widths that share an entry get the middle of their range, rounded down. Merging starts at the
   narrowest, and stops once the rest fit. A width of 0 may be merged like any other.

@@ -1,5 +1,6 @@
 // Turns a source into a font, and explains the rules that can't be part of one.
 import ./font { Font, spell }
+import ./loops
 import ./metrics_file
 import ./names { Name }
 import ./pairs { Glyph, Pair, PairTable, Rule }
@@ -61,7 +62,7 @@ pub fn compile(written: Source) -> Compiled {
   }
 
   by_pair = build(written.names, written.replacements, "replacement")
-  checked = replacements.check(by_pair) catch endless { fail explain(written, endless) }
+  checked = replacements.check(by_pair) catch endless { fail explain(written, by_pair, endless) }
   kerns = build(written.names, written.kerns, "kern")
   fitted = widths.fit(written.widths, written.capacity else widths.max_capacity)
   largest_error = fitted.largest_error(written.widths)
@@ -81,54 +82,30 @@ fn build<A: Key + Plain>(glyph_names: [Name], rules: [Located<A>], noun: Str) ->
   }
 }
 
-// The replacement for a pair, and where it was written.
-data Origin { line: Int, replacement: Replacement }
-
-fn explain(written: Source, endless: Endless) -> Mistake {
-  match endless {
-    :runaway(pair) => {
-      spelled = spell(written.names, [pair.left, pair.right])
-      limit = replacements.max_steps.with_commas()
-      message = "\"{spelled}\" would take more than {limit} replacements to set"
-      Mistake { line: origins_of(written, [pair])[pair].line, message }
-    }
-    :cycle(cycle) => {
-      origins = origins_of(written, cycle)
-      first = spell(written.names, [cycle[0].left, cycle[0].right])
-      var message = "\"{first}\" would be replaced forever:"
-      for at, pair in cycle {
-        next = cycle[(at + 1) % cycle.size]
-        message.add("\n  {describe_step(written.names, pair, origins[pair], next)}")
-      }
-
-      Mistake { line: origins[cycle[0]].line, message: message + " again" }
-    }
+fn explain(written: Source, by_pair: PairTable<Replacement>, endless: Endless) -> Mistake {
+  shown: List<Pair> = match endless {
+    :cycle(cycle) => cycle
+    :runaway(pair) => [pair]
   }
-}
 
-fn describe_step(glyph_names: [Name], pair: Pair, origin: Origin, next: Pair) -> Text {
-  var made: List<Glyph> = [origin.replacement.glyph]
-  if origin.replacement.keep.keeps_left { made.insert(0, pair.left) }
-  if origin.replacement.keep.keeps_right { made.push(pair.right) }
-  from = spell(glyph_names, [pair.left, pair.right])
-  onward = spell(glyph_names, [next.left, next.right])
-  "line {origin.line}: \"{from}\" becomes \"{spell(glyph_names, made)}\", which leads to \"{onward}\""
+  lines = lines_of(written, shown)
+  message = loops.describe(endless, written.names, by_pair, pair => "line {lines[pair]}: ")
+  Mistake { line: lines[shown[0]], message }
 }
 
 // Looks up just the wanted pairs, since rules with large groups have too many to keep.
-fn origins_of(written: Source, wanted: [Pair]) -> Map<Pair, Origin> {
+fn lines_of(written: Source, wanted: [Pair]) -> Map<Pair, Int> {
   wanted_pairs = Set.of(wanted)
   wanted_lefts = Set.of(wanted.map(pair => pair.left))
-  var origins = Map<Pair, Origin>()
+  var lines = Map<Pair, Int>()
   for located in written.replacements {
-    origin = Origin { line: located.line, replacement: located.rule.action }
     for left in located.rule.lefts.filter(glyph => wanted_lefts.has(glyph)) {
       for right in located.rule.rights {
         pair = Pair { left, right }
-        if wanted_pairs.has(pair) { origins[pair] = origin }
+        if wanted_pairs.has(pair) { lines[pair] = located.line }
       }
     }
   }
 
-  origins
+  lines
 }

@@ -212,7 +212,7 @@ test "a file with any tables keeps its font, or has its loop shown" (
 
   file = sealed(body)
   face = metrics_file.decode(file) catch bad {
-    expect bad is :endless and loop_in_source(replaced) == "{bad}"
+    expect bad is :endless(_) and loop_in_source(replaced) == "{bad}"
     return
   }
 

@@ -112,7 +112,7 @@ fn decompile_file(metrics: cli.File) {
 }
 
 fn decode(metrics: cli.File, file: [u8]) -> Font {
-  metrics_file.decode(file) catch bad { fail refused("{metrics.text()}: {bad.message}") }
+  metrics_file.decode(file) catch bad { fail refused("{metrics.text()}: {bad}") }
 }
 
 fn set_words(face: Font, words: [Text]) -> Text {

@@ -7,6 +7,7 @@ import crc
 import cursor { Cursor }
 import leb128
 import ./font { Font, Gap }
+import ./loops
 import ./names { Name }
 import ./pairs { Instruction, PairTable }
 import ./replacements { Endless, Keep, Replacement }
@@ -17,12 +18,18 @@ const version: u8 = 1
 const header_size = 5
 const checksum_size = 4
 
-pub table BadFile | message: Str {
-  not_metrics     | "this isn't a metrics file"
-  unknown_version | "this file is in an unknown version of the format"
-  damaged         | "this file is damaged: its checksum doesn't match"
-  malformed       | "this file's tables are malformed"
-  endless         | "this file has replacements that loop or run away"
+pub type BadFile = not_metrics | unknown_version | damaged | malformed | endless(explanation: Text)
+
+pub BadFile is Shown {
+  fn text(self) -> Text {
+    match self {
+      :not_metrics => "this isn't a metrics file"
+      :unknown_version => "this file is in an unknown version of the format"
+      :damaged => "this file is damaged: its checksum doesn't match"
+      :malformed => "this file's tables are malformed"
+      :endless(explanation) => explanation
+    }
+  }
 }
 
 pub fn encode(face: Font) -> List<u8> {
@@ -99,7 +106,10 @@ fn read_font(body: [u8]) -> Font {
   kerns = read_pairs<Gap>(edit input, glyph_count)
   if not input.is_at_end() { fail BadFile.malformed }
 
-  checked = replacements.check(by_pair) catch Endless(_) { fail BadFile.endless }
+  checked = replacements.check(by_pair) catch Endless(endless) {
+    fail BadFile.endless(loops.describe(endless, glyph_names, by_pair, _ => ""))
+  }
+
   Font { names: glyph_names, widths: fitted, replacements: checked, kerns }
 }
 

@@ -58,7 +58,7 @@ test "tables that break the format are refused, despite a good checksum" {
 }
 
 test "a loop, another version and another kind of file are refused" {
-  expect decode(Layout { replacements: [1, 1, 0, 1, 0, 0] }.file()) fails :endless
+  expect decode(Layout { replacements: [1, 1, 0, 1, 0, 0] }.file()) fails :endless(_)
   expect decode(Layout { header: ['L', 'I', 'G', 'M', 2] }.file()) fails :unknown_version
   expect decode(press) fails :not_metrics
 }
