@@ -1,6 +1,7 @@
 // The ligc command. Only this module reads or writes anything.
 import cli
 import io
+import system
 import ./compiler
 import ./decompiler
 import ./font { Font }
@@ -117,7 +118,9 @@ fn decode(metrics: cli.File, file: [u8]) -> Font {
 
 fn set_words(face: Font, words: [Text]) -> Text {
   letters = setting.alphabet(face)
-  samples = words.map(word => {
+  samples = words.map(argument => {
+    word = system.raw_name_bytes(argument).into_text()
+      else fail refused("{argument}: this word isn't UTF-8 text")
     parts = setting.split(word, letters) catch bad { fail refused("{word}: {bad}") }
     setting.describe(face, word, setting.set(face, parts))
   })
