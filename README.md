@@ -79,7 +79,8 @@ Proved:
   right. Each has its width from the table, and its kern with the next shape.
 - **Loops.** Replacements are accepted just if every pair is finished within 1,000,000 of them, and
   that check ends. Setting any word then ends too, whether the rules came from a source or a file.
-  In a loop that's found, each pair does lead to the next, and none would ever be finished.
+  In a loop that's found, each pair does lead to the next, and none would ever be finished. A
+  pair that's only said to take too long isn't in a loop, and would be finished in the end.
 - **Shared lists.** Looking up a pair gives just the replacement and the kern that were written for
   it, and none if there were none. Once a source has been read, it's only refused if a pair is
   written twice or isn't finished in time.

@@ -31,7 +31,7 @@ pub type Replacements { pub readonly by_pair: PairTable<Replacement>, known: Pro
 // Why replacements were rejected.
 pub type Endless =
   | cycle(List<Pair>)  // Replacing each pair leads to the next, and the last leads to the first.
-  | runaway(Pair)      // This pair takes more than `max_steps` replacements.
+  | runaway(Pair)      // This pair ends, but takes more than `max_steps` replacements.
 
 type Steps = Int where 0 <= it <= max_steps
 
@@ -286,7 +286,7 @@ pub spec fn never_ends(by_pair: PairTable<Replacement>, pair: Pair) -> Bool {
 pub spec fn Endless.is_true_of(self, by_pair: PairTable<Replacement>) -> Bool {
   match self {
     :cycle(cycle) => is_loop(by_pair, cycle) and every pair in cycle { never_ends(by_pair, pair) }
-    :runaway(pair) => not ends_within(by_pair, pair, max_steps)
+    :runaway(pair) => not ends_within(by_pair, pair, max_steps) and not never_ends(by_pair, pair)
   }
 }
 

@@ -63,23 +63,41 @@ proof fn settled_pairs_end(by_pair: PairTable<Replacement>, known: Outcomes) {
 proof fn too_many_steps_are_real(by_pair: PairTable<Replacement>, known: Outcomes, pair: Pair) {
   require are_consistent(by_pair, known), progress(by_pair, known, pair) == :too_many_steps
 
-  claim not ends_within(by_pair, pair, max_steps)
+  claim not ends_within(by_pair, pair, max_steps) and not never_ends(by_pair, pair)
+
+  runaway_is_bounded(by_pair, known, pair, Count { count: max_steps })
+  runaway_is_bounded(by_pair, known, pair, Count { count: 2 * max_steps + 1 })
+}
+
+// A pair that runs away makes at most two others, and each of those ends in time.
+proof fn runaway_is_bounded(
+  by_pair: PairTable<Replacement>,
+  known: Outcomes,
+  pair: Pair,
+  replaced: Count,
+) {
+  require are_consistent(by_pair, known), progress(by_pair, known, pair) == :too_many_steps
+
+  claim if replaced.count == max_steps { not ends_within(by_pair, pair, replaced.count) }
+  claim if replaced.count > 2 * max_steps {
+    ends_within(by_pair, pair, replaced.count) and not never_ends(by_pair, pair)
+  }
 
   if by_pair.find(pair) is some(replacement) {
     after: [Glyph] = if replacement.keep.keeps_right { [pair.right] } else { [] }
     first = Pair { left: pair.left, right: replacement.glyph }
     if replacement.keep.keeps_left {
       if outcome(by_pair, known, first) is some(inner) {
-        outcome_is_real(by_pair, known, first, inner, after, max_steps - 1)
+        outcome_is_real(by_pair, known, first, inner, after, replaced.count - 1)
         second = Pair { left: inner.last, right: pair.right }
         if replacement.keep.keeps_right and outcome(by_pair, known, second) is some(outer) {
-          outcome_is_real(by_pair, known, second, outer, [], max_steps - 1 - inner.steps)
+          outcome_is_real(by_pair, known, second, outer, [], replaced.count - 1 - inner.steps)
         }
       }
     } else {
       second = Pair { left: replacement.glyph, right: pair.right }
       if replacement.keep.keeps_right and outcome(by_pair, known, second) is some(outer) {
-        outcome_is_real(by_pair, known, second, outer, [], max_steps - 1)
+        outcome_is_real(by_pair, known, second, outer, [], replaced.count - 1)
       }
     }
   }
