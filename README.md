@@ -91,8 +91,8 @@ Proved:
 - **The file.** The bytes that `compile` saves are accepted, and read as the names, widths,
   replacements and kerns that were compiled. This assumes that a name's spelling reads back, which
   is only tested, though on every letter that there is.
-- **Your files.** Only `compile` changes a file, and only after the rules have compiled. A file
-  whose checksum doesn't match is never accepted.
+- **Your files.** Only `compile` changes a file, and only after the rules have compiled and it has
+  seen that the file isn't their source. A file whose checksum doesn't match is never accepted.
 
 Only tested:
 - Reading a source, passing each command's steps from one to the next, and all that's printed:

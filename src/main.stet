@@ -79,6 +79,9 @@ fn compile_file(rules: cli.File, out: cli.File) -> Text {
   claim never uses files except [files.read, io.save]
   claim before io.save(_, _, _) { compiler.compile returned _ }
 
+  // Nothing is saved over the rules, by any of their names.
+  claim before io.save(saved, _, _) { io.is_same_file(rules.path(), saved) returned false }
+
   // What's saved meets `decode`'s condition for giving the compiled font back, if names read back.
   claim before io.save(_, file, _) {
     last compiler.compile returned compiled
