@@ -11,10 +11,13 @@
   a letter count as ligatures, and don't apply.
 - **What about rules that end, but not in a lifetime?** Two hundred rules that keep letters can
   double a pair's work fifty times over, with no loop. A pair that takes more than 1,000,000
-  replacements is rejected, with a message of its own. SPEC.md gives no such limit.
+  replacements is rejected, with a message of its own. SPEC.md gives no such limit. Within it, a
+  file of 400 bytes can turn eight letters into a million shapes, which `set` needs 230 MB to print.
+  A lower limit would stop that.
 - **How limited is the width table, and how short is a list?** The table has at most 256 entries, so
   that a byte picks one, and a source may ask for fewer. A list holds one instruction for each glyph
-  that may follow, and has no other limit.
+  that may follow, and has no other limit. Only whole lists are shared, so a letter with one rule more
+  than its group has a list of its own.
 
 ## Rules that must always hold
 1. No ligature forms across a break that I've marked in a word.

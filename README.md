@@ -105,6 +105,8 @@ Only tested:
   program laid out, it gives a font that sets words the same, and `decompile` fails just if the
   bytes would differ.
 - A file that's cut short, has a bit flipped or has malformed tables is refused.
+- A loop in a metrics file is shown as it would be in a source, less the line numbers.
+- Checking for loops takes little memory, however many pairs share a list.
 - A crash or a failing disk never leaves half of a metrics file.
 
 Checked at run time:
