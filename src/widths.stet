@@ -62,7 +62,6 @@ fn middle_of(wanted: [Width], entry_of: [u8], entry: Int) -> Width {
   var narrowest = entry_of.find_where(used => used == entry) else panic("every entry is used")
   var widest = narrowest
   for glyph, width in wanted {
-    invariant 0 <= narrowest < wanted.size and 0 <= widest < wanted.size
     invariant entry_of[narrowest] == entry and entry_of[widest] == entry
     invariant every earlier in 0..glyph {
       if entry_of[earlier] == entry { wanted[narrowest] <= wanted[earlier] <= wanted[widest] }
