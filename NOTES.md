@@ -16,8 +16,8 @@
   A lower limit would stop that.
 - **How limited is the width table, and how short is a list?** The table has at most 256 entries, so
   that a byte picks one, and a source may ask for fewer. A list holds one instruction for each glyph
-  that may follow, and has no other limit. Only whole lists are shared, so a letter with one rule more
-  than its group has a list of its own.
+  that may follow, and has no other limit. Only whole lists are shared, so a letter with one rule
+  more than its group has a list of its own.
 
 ## Rules that must always hold
 1. No ligature forms across a break that I've marked in a word.
@@ -35,8 +35,8 @@
   same thing or the first came from a group.
 - Only the first mistake or loop in a source is reported. A loop is rejected even if no word could
   reach it.
-- Lines end with LF or CR LF. Any other line break in the middle of one, such as a lone CR or U+2028,
-  is a mistake, even in a comment.
+- Lines end with LF or CR LF. Any other line break in the middle of one, such as a lone CR or
+  U+2028, is a mistake, even in a comment.
 - A metrics file that has a loop is refused with the loop shown, by `decompile` as well as by `set`.
 - A width is from 0 to 2^31 - 1, and a kern from -2^31 to 2^31 - 1. Kerns are never rounded.
 - Widths that share an entry get the middle of their range, rounded down. Merging starts at the
