@@ -1,36 +1,33 @@
 # Notes
 
 ## Open questions
-- **What should `decompile` do with a file that another program laid out?** FORMAT.md allows files
-  that `compile` never writes, such as one with an unused width entry, and no source can give their
-  bytes back as rule 5 asks. So `decompile` fails on one, with exit code 1 and a message. It still
-  prints the rules, which set every word the same, and `set` still accepts the file. The other
-  choices are to refuse such files altogether, or to limit rule 5 to files that `compile` wrote.
-- **Should a gap still be adjusted across a break?** SPEC.md only forbids ligatures there. Kerns do
-  apply, since the f and l of `Auf|lage` are just the letters that need one. Replacements that keep
-  a letter count as ligatures, and don't apply.
-- **What about rules that end, but not in a lifetime?** Two hundred rules that keep letters can
-  double a pair's work fifty times over, with no loop. A pair that takes more than 1,000,000
-  replacements is rejected, with a message of its own. SPEC.md gives no such limit. Within it, a
-  file of 400 bytes can turn eight letters into a million shapes, which `set` needs 230 MB to print.
-  A lower limit would stop that.
-- **How limited is the width table, and how short is a list?** The table has at most 256 entries, so
-  that a byte picks one, and a source may ask for fewer. A list holds one instruction for each glyph
-  that may follow, and has no other limit. Only whole lists are shared, so a letter with one rule
-  more than its group has a list of its own.
+- **Is `Auf||lage` one word of a manuscript, or two?** A word has "any `|` between" its letters, so
+  `survey` takes it for one, and shows it with both bars, as `set` does. It then has a line apart
+  from `Auf|lage`. In a pattern, each `|` is "between two" letters, so there `||` is a mistake.
 
 ## Rules that must always hold
-1. No ligature forms across a break that I've marked in a word.
+1. No ligature forms across a break, typed or listed.
 2. Setting a word always comes to an end. Rules that would replace a pair forever are rejected, and
    the loop that I'm shown is a real one.
 3. The width error that I'm told is exactly the largest in the file, and no table of that size could
    have done better.
 4. Sharing an instruction list never gives a letter a rule that I didn't write, or loses one.
-5. If I decompile a file and compile it again, I get the same file.
+5. If I decompile a file that `compile` wrote and compile it again, I get the same file. If another
+   program laid the file out differently, `decompile` prints its rules and exits with 1.
 6. A damaged file is refused. Rejected rules leave my files as they were, and a compile never leaves
    half of a file.
+7. A word is broken at just the places that I typed and those that the list decides, whatever the
+   order of its lines. No `join` removes a break that I typed.
+8. The survey shows each word just as `set` sets it with the same list.
 
 ## Other rules
+- Kerns apply across a break (settled by the owner). Replacements that keep a letter count as
+  ligatures, and don't.
+- A pair that takes more than 1,000,000 replacements is rejected, with a message of its own, even if
+  it would end (settled by the owner).
+- The width table has at most 256 entries, and an instruction list has no limit on its length
+  (settled by the owner). Only whole lists are shared.
+- `set` and `survey` accept a file that another program laid out.
 - A pair may have one replacement and one kern. A second of either is a mistake, even if it says the
   same thing or the first came from a group.
 - Only the first mistake or loop in a source is reported. A loop is rejected even if no word could
@@ -47,3 +44,9 @@
 - If a word has a letter that the font lacks, `set` prints none of the words.
 - `compile` replaces an existing output, unless that is its own source.
 - If that output is standard output, as with `-o /dev/stdout`, the report goes to standard error.
+- A word that `set` refuses is named as it was typed, without its listed breaks.
+- To a pattern, the letters `\|` and `\\` are like a hyphen: they end a match, and aren't alphabetic.
+- `survey` skips a word that has a lacking letter even if it wouldn't have been listed.
+- In a manuscript, any kind of line break separates words, but only LF counts for a line's number.
+- The metrics file is read first, then the list, and then the words or the text. Only the first of
+  them that's at fault is reported.

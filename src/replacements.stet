@@ -7,7 +7,7 @@ part proofs/replacements
 
 import ./pairs { Glyph, Pair, PairTable }
 
-pub const max_steps = 1_000_000  // See the open question in NOTES.md.
+pub const max_steps = 1_000_000  // The owner has settled on this limit.
 
 // Which of a pair's glyphs stay, on their own sides of the new one. A file stores the row number.
 pub table Keep | keeps_left: Bool | keeps_right: Bool {
