@@ -46,20 +46,37 @@ pub fn parse(file: [u8]) -> Source {
   claim if succeeds { result.is_whole() }
 
   var reader = Reader {}
-  for bytes in (file.strip_prefix("\u{feff}") else file).split('\n') {
+  each_statement(file, (line, words) => {
     invariant reader.is_whole()
 
-    reader.line += 1
-    line = bytes.utf8() else fail reader.mistake("this line isn't UTF-8 text")
-    if unicode.trim(line).chars.first_where(is_line_break) is some(c) {
-      fail reader.mistake("a line has to end with LF or CR LF, but found {Name.letter(c)}")
-    }
-
-    (statement, _comment) = line.cut_text("//")
-    reader.read_statement(unicode.words(statement))
-  }
+    reader.line = line
+    reader.read_statement(words)
+  })
 
   reader.source
+}
+
+// Calls `handle` with the number and the words of each line that has more than a comment.
+pub fn each_statement(file: [u8], handle: fn(Int, [Str]) fails Mistake) {
+  each_line(file, (line, text) => {
+    if unicode.trim(text).chars.first_where(is_line_break) is some(c) {
+      message = "a line has to end with LF or CR LF, but found {Name.letter(c)}"
+      fail Mistake { line, message }
+    }
+
+    (statement, _comment) = text.cut_text("//")
+    words = unicode.words(statement)
+    if not words.is_empty() { handle(line, words) }
+  })
+}
+
+// Calls `handle` with the number and the text of each line, up to its LF.
+pub fn each_line(file: [u8], handle: fn(Int, Str) fails Mistake) {
+  var line = 0
+  for bytes in (file.strip_prefix("\u{feff}") else file).split('\n') {
+    line += 1
+    handle(line, bytes.utf8() else fail Mistake { line, message: "this line isn't UTF-8 text" })
+  }
 }
 
 // An editor may start a new line at any of these, so a comment that ran on past one could hide a
@@ -67,7 +84,7 @@ pub fn parse(file: [u8]) -> Source {
 fn is_line_break(c: Char) -> Bool { c is '\n'..='\r' | '\u{85}' | '\u{2028}' | '\u{2029}' }
 
 fn Reader.read_statement(edit self, words: [Str]) {
-  keyword = words.first() else return
+  keyword = words[0]
   match keyword {
     "width-table" => @read_capacity(words[1..])
     "glyph" => @read_glyph(words[1..])
