@@ -2,11 +2,13 @@
 import cli
 import io
 import system
+import ./breaks { BreakList }
 import ./compiler
 import ./decompiler
 import ./font { Font }
 import ./metrics_file
 import ./names
+import ./patterns
 import ./report
 import ./setting
 import ./source { Mistake }
@@ -15,24 +17,29 @@ import ./source { Mistake }
 type Command =
   | compile(rules: cli.File, Output)  // write a metrics file, and report its largest width error
   // print the shapes and widths of words, where | marks a break
-  | set(metrics: cli.File, words: Words)
+  | set(metrics: cli.File, words: Words, Breaking)
   | decompile(metrics: cli.File)  // print a metrics file as rules that can be edited
 
 data Output {
   out: cli.File,  // the metrics file to write
 }
 
+data Breaking {
+  breaks: cli.File?,  // a list of patterns that say where to break words
+}
+
 type Words = List<Text> where it.size > 0
 
 Command is cli.Cli
 Output is cli.Cli { out as "-o --out" }
+Breaking is cli.Cli { breaks as "--breaks LIST" }
 
 // Only `compile_file` changes a file, so its claims cover all that's saved.
 claim never uses files except [files.read, compile_file]
 
 data Failure { exit_code: u8, message: Text }
 
-// The rules, the metrics file or a word was refused, or a file wouldn't come back from its rules.
+// A file or a word was refused, or a file wouldn't come back from its rules.
 fn refused(message: Str) -> Failure { Failure { exit_code: 1, message } }
 
 // The command line was wrong, or a file couldn't be read or written.
@@ -60,7 +67,10 @@ fn run(command: Command) {
       summary = compile_file(rules, output.out)
       if is_stdout_taken { io.print_error(summary.trim_end()) } else { print(summary) }
     }
-    :set(metrics, words) => print(set_words(decode(metrics, io.read(metrics.path())), words))
+    :set(metrics, words, breaking) => {
+      face = decode(metrics, io.read(metrics.path()))
+      print(set_words(face, read_list(breaking), words))
+    }
     :decompile(metrics) => decompile_file(metrics)
   }
 }
@@ -100,8 +110,8 @@ fn compile_file(rules: cli.File, out: cli.File) -> Text {
   report.describe(compiled, written.widths, file.size)
 }
 
-fn located(rules: cli.File, mistake: Mistake) -> Failure {
-  refused("{rules.text()}:{mistake.line}: {mistake.message}")
+fn located(file: cli.File, mistake: Mistake) -> Failure {
+  refused("{file.text()}:{mistake.line}: {mistake.message}")
 }
 
 // The rules are printed even if they wouldn't give the same file, so that any font can be edited.
@@ -119,13 +129,18 @@ fn decode(metrics: cli.File, file: [u8]) -> Font {
   metrics_file.decode(file) catch bad { fail refused("{metrics.text()}: {bad}") }
 }
 
-fn set_words(face: Font, words: [Text]) -> Text {
+fn read_list(breaking: Breaking) -> BreakList {
+  list = breaking.breaks else return BreakList([])
+  BreakList(patterns.parse(io.read(list.path()))) catch Mistake(e) { fail located(list, e) }
+}
+
+fn set_words(face: Font, list: BreakList, words: [Text]) -> Text {
   letters = setting.alphabet(face)
   samples = words.map(argument => {
     word = system.raw_name_bytes(argument).into_text()
       else fail refused("{argument}: this word isn't UTF-8 text")
-    parts = setting.split(word, letters) catch bad { fail refused("{word}: {bad}") }
-    setting.describe(face, word, setting.set(face, parts))
+    sample = setting.sample(face, letters, list, word) catch bad { fail refused("{word}: {bad}") }
+    setting.describe(face, sample)
   })
 
   samples.join("\n")

@@ -131,9 +131,11 @@ table Refusal | arguments: Str                     | exit_code: u8 | message: St
   no_letter   | "set press.lgm fit fix"            | 1             | `fix: the font has no letter "x"`
   bad_escape  | `set press.lgm 'f\i'`              | 1             | `f\i: a \ has to be followed by | or \`
   bad_rule    | "compile bad.lig -o press.lgm"     | 1             | "bad.lig:2: expected: width-table ENTRIES"
+  bad_list    | "set press.lgm a --breaks bad.lig" | 1             | `bad.lig:1: expected break or join, but found "glyph"`
   not_metrics | "decompile press.lig"              | 1             | "press.lig: this isn't a metrics file"
   no_rules    | "compile gone -o press.lgm"        | 2             | "gone: no such file or folder"
   no_metrics  | "set gone a"                       | 2             | "gone: no such file or folder"
+  no_list     | "set press.lgm a --breaks gone"    | 2             | "gone: no such file or folder"
   same_file   | "compile press.lig -o ./press.lig" | 2             | "./press.lig: the metrics file would overwrite the rules"
 }
 
@@ -159,6 +161,224 @@ test "whatever fails, the metrics file is the old one or the new one" with scena
 
 test "a file can be read while it's being compiled" with scenarios {
   with_press(() => check_concurrent("compile tiny.lig -o press.lgm", "decompile press.lgm"))
+}
+
+// ## Lists of breaks
+
+const face_rules: Str = embed "../examples/face.lig"
+const house: Str = embed "../examples/house.brk"
+const face_report = """
+  23 glyphs in 181 bytes
+  replacements: 5 pairs, as 5 instructions in 2 lists
+  kerns: 6 pairs, as 3 instructions in 1 list
+  widths: 11 different, in 11 of 256 table entries
+  largest width error: 0 font units
+
+  """
+
+// Runs `scene` on a machine that has face.lgm and house.brk.
+fn with_face(scene: fn()) {
+  scenarios.run(
+    main,
+    autostart: false,
+    files: [("face.lig", face_rules), ("house.brk", house)],
+    () => {
+      expect run_command("compile face.lig -o face.lgm") == CommandResult { stdout: face_report }
+      scene()
+    },
+  )
+}
+
+test "set breaks words where the list says, and no join removes a typed break" with scenarios {
+  stdout = """
+    Auf|lage: A u f l a g e = 3246
+      shape  width  gap
+      A        722
+      u        500
+      f        333  +25
+      l        278
+      a        444
+      g        500
+      e        444
+
+    höf|lich: h ö f l i c h = 2858
+      shape  width  gap
+      h        500
+      ö        500
+      f        333  +25
+      l        278
+      i        278
+      c        444
+      h        500
+
+    Pflicht: P fl i c h t = 2612
+      shape  width  gap
+      P        556
+      fl       556
+      i        278
+      c        444
+      h        500
+      t        278
+
+    Pf|licht: P f l i c h t = 2692
+      shape  width  gap
+      P        556
+      f        333  +25
+      l        278
+      i        278
+      c        444
+      h        500
+      t        278
+
+    stoff|lich: s t o ff l i c h = 3297
+      shape  width  gap
+      s        389
+      t        278
+      o        500
+      ff       605  +25
+      l        278
+      i        278
+      c        444
+      h        500
+
+    Auf|lage: A u f l a g e = 3246
+      shape  width  gap
+      A        722
+      u        500
+      f        333  +25
+      l        278
+      a        444
+      g        500
+      e        444
+
+    """
+  with_face(() => {
+    expect run_command(
+      "set face.lgm --breaks house.brk Auflage höflich Pflicht 'Pf|licht' stofflich 'Auf|lage'"
+    ) == CommandResult { stdout }
+  })
+}
+
+test "set keeps an anchored pattern to its end of a word" with scenarios {
+  stdout = """
+    Neu-Auf|lage: N e u - A u f l a g e = 5245
+      shape  width  gap
+      N        722
+      e        444
+      u        500
+      -        333
+      A        722
+      u        500
+      f        333  +25
+      l        278
+      a        444
+      g        500
+      e        444
+
+    Neu|auflage: N e u a u fl a g e = 4554
+      shape  width  gap
+      N        722
+      e        444
+      u        500
+      a        444
+      u        500
+      fl       556
+      a        444
+      g        500
+      e        444
+
+    Au|f|lage: A u f l a g e = 3246
+      shape  width  gap
+      A        722
+      u        500
+      f        333  +25
+      l        278
+      a        444
+      g        500
+      e        444
+
+    shelf|ful.: s h e l f f u l . = 3330
+      shape  width  gap
+      s        389
+      h        500
+      e        444
+      l        278
+      f        333  +25
+      f        333
+      u        500
+      l        278
+      .        250
+
+    shelffuls: s h e l ff u l s = 3383
+      shape  width  gap
+      s        389
+      h        500
+      e        444
+      l        278
+      ff       605
+      u        500
+      l        278
+      s        389
+
+    of|f: o f f = 1191
+      shape  width  gap
+      o        500
+      f        333  +25
+      f        333
+
+    office: o ffi c e = 2216
+      shape  width  gap
+      o        500
+      ffi      828
+      c        444
+      e        444
+
+    """
+  with_face(() => {
+    write_file("ends.brk", "break AUF|L at start\r\nbreak f|ful at end\r\nbreak of|f at both\r\n")
+    expect run_command(
+      "set face.lgm --breaks ends.brk Neu-Auflage 'Neu|auflage' 'Au|flage' shelfful. shelffuls off office"
+    ) == CommandResult { stdout }
+  })
+}
+
+test "set decides each place apart, and a break wins a tie" with scenarios {
+  stdout = """
+    Auf|lage: A u f l a g e = 3246
+      shape  width  gap
+      A        722
+      u        500
+      f        333  +25
+      l        278
+      a        444
+      g        500
+      e        444
+
+    f|f|f: f f f = 1049
+      shape  width  gap
+      f        333  +25
+      f        333  +25
+      f        333
+
+    stoff|los: s t o ff l o s = 2964
+      shape  width  gap
+      s        389
+      t        278
+      o        500
+      ff       605  +25
+      l        278
+      o        500
+      s        389
+
+    """
+  with_face(() => {
+    write_file(
+      "ties.brk",
+      "join f|la\nbreak uf|l\nbreak f|f\nbreak f|f\njoin stof|flos\nbreak of|f|l\n",
+    )
+    expect run_command("set face.lgm --breaks ties.brk Auflage fff stofflos")
+      == CommandResult { stdout }
+  })
 }
 
 // ## Drawn sources, from their text to all that's printed

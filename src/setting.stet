@@ -2,6 +2,7 @@
 part proofs/setting
 
 import unicode
+import ./breaks { BreakList }
 import ./font { Font, Gap, spell }
 import ./names { Name }
 import ./pairs { Glyph, Pair }
@@ -12,6 +13,9 @@ pub type Parts = List<List<Glyph>>
 
 // A shape in a word that has been set, and the gap after it.
 pub data Placed { glyph: Glyph, width: Width, gap: Gap }
+
+// A word that has been set, and how it's shown, with a | at each break.
+pub data Sample { word: Text, placed: List<Placed> }
 
 pub type BadWord = missing_letter(Char) | bad_escape
 
@@ -37,6 +41,51 @@ pub fn alphabet(face: Font) -> Map<Char, Glyph> {
   }
 
   letters
+}
+
+// Sets a word with its typed breaks and the list's. `letters` is the font's alphabet.
+pub fn sample(face: Font, letters: Map<Char, Glyph>, list: BreakList, word: Str) -> Sample {
+  parts = with_listed_breaks(face, list, split(word, letters))
+  Sample { word: show(face, parts), placed: set(face, parts) }
+}
+
+fn with_listed_breaks(face: Font, list: BreakList, typed: Parts) -> Parts {
+  add_breaks(typed, list.decide(typed.flat_map(part => part).map(glyph => letter_of(face, glyph))))
+}
+
+// Adds a break before each letter that `is_listed` says has one, unless one was typed there.
+fn add_breaks(typed: Parts, is_listed: [Bool]) -> Parts {
+  var parts: Parts = [], place = 0
+  for part in typed {
+    parts.push([])
+    for at, glyph in part {
+      if at > 0 and is_listed[place] { parts.push([]) }
+      parts[parts.size - 1].push(glyph)
+      place += 1
+    }
+  }
+
+  parts
+}
+
+// Returns the word that `split` would read as these parts.
+fn show(face: Font, parts: Parts) -> Text {
+  var word = List<Char>()
+  for at, part in parts {
+    if at > 0 { word.push('|') }
+    for glyph in part {
+      c = letter_of(face, glyph)
+      if c is '|' | '\\' { word.push('\\') }
+      word.push(c)
+    }
+  }
+
+  Text.from_chars(word)
+}
+
+fn letter_of(face: Font, glyph: Glyph) -> Char {
+  :letter(c) = face.names[glyph] else panic("a word has only letters until it's set")
+  c
 }
 
 // A | marks a break. \| and \\ are the letters | and \.
@@ -152,15 +201,19 @@ fn gap_after(face: Font, shapes: [Glyph], at: Int) -> Gap {
 
 spec fn shapes_of(word: [Placed]) -> [Glyph] { word.map(placed => placed.glyph) }
 
-// Returns a line with the word and its shapes, and then a table of their widths.
-pub fn describe(face: Font, word: Str, placed: [Placed]) -> Text {
+// Returns a line with the word, its shapes and their total width.
+pub fn headline(face: Font, shown: Sample) -> Text {
+  shapes = spell(face.names, shown.placed.map(one => one.glyph))
+  "{shown.word}: {shapes} = {shown.placed.sum(one => one.width + one.gap)}\n"
+}
+
+// Returns the headline, and then a table of the shapes' widths.
+pub fn describe(face: Font, shown: Sample) -> Text {
   var rows: List<List<Text>> = [["", "shape", "width", "gap"]]
-  for one in placed {
+  for one in shown.placed {
     gap = if one.gap == 0 { "" } else if one.gap > 0 { "+{one.gap}" } else { "{one.gap}" }
     rows.push(["", "{face.names[one.glyph]}", "{one.width}", gap])
   }
 
-  shapes = spell(face.names, placed.map(one => one.glyph))
-  total = placed.sum(one => one.width + one.gap)
-  "{word}: {shapes} = {total}\n" + unicode.format_table(rows, [:left, :left, :right, :right])
+  headline(face, shown) + unicode.format_table(rows, [:left, :left, :right, :right])
 }

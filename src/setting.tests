@@ -1,4 +1,5 @@
 import ./compiler
+import ./patterns
 import ./source
 
 const press: Str = embed "../examples/press.lig"
@@ -50,5 +51,22 @@ test "gaps are between the finished shapes, even across a break" {
       l        279
 
     """
-  expect describe(face, "Afif|l", set(face, split("Afif|l", alphabet(face)))) == expected
+  expect describe(face, sample(face, alphabet(face), BreakList([]), "Afif|l")) == expected
+}
+
+fn shown_with(list: Str, word: Str) -> Text {
+  face = font_of(press + "glyph | 1\nglyph \\ 1")
+  sample(face, alphabet(face), BreakList(patterns.parse(list)), word).word
+}
+
+test "a word is shown as typed, with a bar at each listed break that has none" {
+  expect shown_with("break f|l", "|f||lfl|") == "|f||lf|l|"
+  expect shown_with("break auf|l at both", "|A|u|fl|") == "|A|u|f|l|"
+  expect shown_with("join f|l", "f|lfl") == "f|lfl"
+  expect shown_with("break f|l", "") == "" and shown_with("break f|l", "|") == "|"
+}
+
+test "an escaped bar is a letter to a pattern too, and isn't alphabetic" {
+  expect shown_with("break uf|l", `u\|fl`) == `u\|fl`
+  expect shown_with("break f|l at both", `u\|fl\\a`) == `u\|f|l\\a`
 }
