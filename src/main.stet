@@ -12,12 +12,15 @@ import ./patterns
 import ./report
 import ./setting
 import ./source { Mistake }
+import ./survey
 
 // Compiles letter widths, ligatures and spacing rules into a binary metrics file.
 type Command =
   | compile(rules: cli.File, Output)  // write a metrics file, and report its largest width error
   // print the shapes and widths of words, where | marks a break
   | set(metrics: cli.File, words: Words, Breaking)
+  // list the words of a text in which a ligature could form
+  | survey(metrics: cli.File, text: cli.File, Breaking)
   | decompile(metrics: cli.File)  // print a metrics file as rules that can be edited
 
 data Output {
@@ -71,6 +74,7 @@ fn run(command: Command) {
       face = decode(metrics, io.read(metrics.path()))
       print(set_words(face, read_list(breaking), words))
     }
+    :survey(metrics, text, breaking) => survey_file(metrics, text, breaking)
     :decompile(metrics) => decompile_file(metrics)
   }
 }
@@ -144,4 +148,11 @@ fn set_words(face: Font, list: BreakList, words: [Text]) -> Text {
   })
 
   samples.join("\n")
+}
+
+fn survey_file(metrics: cli.File, text: cli.File, breaking: Breaking) {
+  face = decode(metrics, io.read(metrics.path()))
+  list = read_list(breaking)
+  counts = survey.count_words(io.read(text.path())) catch Mistake(e) { fail located(text, e) }
+  print(survey.of(face, list, counts).describe())
 }

@@ -1,0 +1,44 @@
+import ./compiler
+
+const rules = """
+  glyph f 1
+  glyph l 10
+  glyph ｆ 0
+  glyph 𝐟 0
+  glyph fl 100
+  replace f and l with fl
+  replace l and l with fl keeping both
+  kern l and f by 1000
+  """
+
+fn surveyed(text: Str, list: Str = "") -> List<Text> {
+  face = compiler.compile(source.parse(rules)).font
+  printed = of(face, BreakList(patterns.parse(list)), count_words(text)).describe()
+  printed.lines().map(line => "{line}")
+}
+
+test "a word is a run of letters and marks, with the bars between them" {
+  expect count_words("\u{feff}|a|b| c||d ||| e\u{301}-f'g2h\\|i\rj\u{ad}k // l").keys()
+    == ["a|b", "c||d", "e\u{301}", "f", "g", "h", "i", "j", "k", "l"]
+}
+
+test "a word is listed for any replacement, even one that a break stops, and not for a kern" {
+  expect surveyed("f|l ll lf f")
+    == ["1 f|l: f l = 11", "1 ll: l fl l = 120", "words: 4, listed: 2, skipped: 0"]
+}
+
+test "words that are shown alike share a line" {
+  expect surveyed("fl f|l f||l fl", "break f|l")
+    == ["3 f|l: f l = 11", "1 f||l: f l = 11", "words: 4, listed: 4, skipped: 0"]
+}
+
+test "the commonest come first, and then code points decide" {
+  lines = surveyed("fl𝐟 flｆ f|l fl " + "ll ".repeat(10) + "ffl ".repeat(9))
+  expect lines[..6].map(line => line.cut(':').0).join(", ")
+    == "10 ll, 9 ffl, 1 fl, 1 flｆ, 1 fl𝐟, 1 f|l"
+}
+
+test "each lacking letter is named once, whether or not its word has a replacement" {
+  expect surveyed("ßflZ Z ßflZ f\u{301}|F")
+    == ["words: 4, listed: 0, skipped: 4", "missing: F Z ß U+0301"]
+}
