@@ -5,6 +5,7 @@ import server/scenarios {
 }
 import crc
 import shlex
+import ./list_model { Statements, Typing }
 import ./model { Draft, Glyph, Glyphs, Group, Line, Word, spell }
 
 const press: Str = embed "../examples/press.lig"
@@ -443,6 +444,54 @@ test "survey prints no results if the text isn't UTF-8" with scenarios {
   with_face(() => {
     write_file("old.txt", concat(["office\r\n\nh", latin_1, "flich\n", latin_1]))
     expect run_command("survey face.lgm old.txt") == CommandResult { exit_code: 1, stderr }
+  })
+}
+
+// ## Drawn lists, words and manuscripts
+
+type Typings = List<Typing> where it.size <= 4
+
+fn with_drawn_list(list: Statements, scene: fn()) {
+  scenarios.run(main, autostart: false, files: [("small.lig", list_model.rules)], () => {
+    expect run_command("compile small.lig -o small.lgm").exit_code == 0
+    write_file("drawn.brk", list.map(statement => statement.text()).join(""))
+    scene()
+  })
+}
+
+test "a drawn list gives what typing the model's breaks would" (
+  list: Statements,
+  drawn: Typings,
+  last: Typing,
+) with scenarios {
+  set_time_limit(120s)
+
+  // Each pattern is set too, so that none depends on a lucky word.
+  words = (drawn + list.map(statement => statement.letters()) + [last]).map(
+    word => word.map(key => if key is :lacking { :accented } else { key })
+  )
+  typed = words.map(word => list_model.typed(word))
+  marked = words.map(word => list_model.shown(list, word))
+  with_drawn_list(list, () => {
+    by_hand = run_command("set small.lgm -- {shlex.join(marked)}")
+    expect by_hand.exit_code == 0
+    expect run_command("set small.lgm --breaks drawn.brk -- {shlex.join(typed)}") == by_hand
+  })
+}
+
+test "a drawn manuscript gives the model's survey, with the lines that set prints" (
+  list: Statements,
+  drawn: Typings,
+) with scenarios {
+  set_time_limit(120s)
+  text = (drawn + list.map(statement => statement.letters())).flat_map(run => run + [:hyphen])
+  with_drawn_list(list, () => {
+    write_file("drawn.txt", list_model.typed(text))
+    stdout = list_model.surveyed(list, text, word => {
+      "{run_command("set small.lgm --breaks drawn.brk '{word}'").stdout.lines()[0]}"
+    })
+
+    expect run_command("survey small.lgm drawn.txt --breaks drawn.brk") == CommandResult { stdout }
   })
 }
 
