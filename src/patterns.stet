@@ -12,6 +12,7 @@ pub table Anchor | at_start: Bool | at_end: Bool {
 
 // A `break` or a `join`. `bars` has the number of letters before each |.
 pub data Pattern { is_break: Bool, letters: List<Char>, bars: List<Size>, anchor: Anchor }
+  where every bar in bars { 0 < bar < letters.size }
 
 // Whether `c` is in Unicode's category L or M.
 pub fn is_alphabetic(c: Char) -> Bool {
