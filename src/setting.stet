@@ -2,10 +2,11 @@
 part proofs/setting
 
 import unicode
-import ./breaks { BreakList }
+import ./breaks { BreakList, is_listed }
 import ./font { Font, Gap, spell }
 import ./names { Name }
 import ./pairs { Glyph, Pair }
+import ./patterns { Pattern }
 import ./widths { Width }
 
 // A word's letters, split at the breaks that the typesetter marked.
@@ -45,39 +46,143 @@ pub fn alphabet(face: Font) -> Map<Char, Glyph> {
 
 // Sets a word with its typed breaks and the list's. `letters` is the font's alphabet.
 pub fn sample(face: Font, letters: Map<Char, Glyph>, list: BreakList, word: Str) -> Sample {
+  proved require is_alphabet(letters, face)
+
+  // No list makes a word fail.
+  claim succeeds == (parts_in(word.chars.remaining(), letters, []) is not none)
+
+  // The word that's shown has just the right breaks, and each of its parts is set alone.
+  claim if succeeds {
+    spec typed = split(word, letters)
+    spec shown = with_listed_breaks(face, list, typed)
+    parts_in(result.word.chars.remaining(), letters, []) == shown
+      and is_broken_as_listed(shown, typed, face, list.written)
+      and shapes_of(result.placed) == shown.flat_map(part => face.replacements.apply(part))
+      and result.placed == set(face, shown)
+  }
+
   parts = with_listed_breaks(face, list, split(word, letters))
+  proof parts_read_back(parts, face, letters)
   Sample { word: show(face, parts), placed: set(face, parts) }
 }
 
-fn with_listed_breaks(face: Font, list: BreakList, typed: Parts) -> Parts {
-  add_breaks(typed, list.decide(typed.flat_map(part => part).map(glyph => letter_of(face, glyph))))
+pub spec fn is_alphabet(letters: Map<Char, Glyph>, face: Font) -> Bool {
+  every c, glyph in letters { face.names.get(glyph) == :letter(c) }
 }
 
-// Adds a break before each letter that `is_listed` says has one, unless one was typed there.
-fn add_breaks(typed: Parts, is_listed: [Bool]) -> Parts {
-  var parts: Parts = [], place = 0
-  for part in typed {
-    parts.push([])
-    for at, glyph in part {
-      if at > 0 and is_listed[place] { parts.push([]) }
-      parts[parts.size - 1].push(glyph)
-      place += 1
+// Whether `parts` has the letters and the breaks of `typed`, and one more break at just the listed
+// places that had none.
+spec fn is_broken_as_listed(
+  parts: [List<Glyph>],
+  typed: [List<Glyph>],
+  face: Font,
+  written: [Pattern],
+) -> Bool {
+  joined(parts) == joined(typed) and every place in 0..=joined(typed).size {
+    breaks_at(parts, place)
+      == max(breaks_at(typed, place), Int(is_listed(written, chars_of(joined(typed), face), place)))
+  }
+}
+
+// The number of breaks that have `place` letters before them.
+spec fn breaks_at(parts: [List<Glyph>], place: Int) -> Int {
+  claim result >= 0
+  claim if place > joined(parts).size { result == 0 }
+
+  if parts.size < 2 { return 0 }
+  earlier = parts[..parts.size - 1]
+  breaks_at(earlier, place) + Int(joined(earlier).size == place)
+}
+
+spec fn joined(parts: [List<Glyph>]) -> [Glyph] { parts.flat_map(part => part) }
+
+spec fn chars_of(glyphs: [Glyph], face: Font) -> List<Char> {
+  glyphs.map(glyph => char_of(glyph, face))
+}
+
+spec fn char_of(glyph: Glyph, face: Font) -> Char {
+  if face.names.get(glyph) is some(:letter(c)) { c } else { ' ' }
+}
+
+fn with_listed_breaks(face: Font, list: BreakList, typed: Parts) -> Parts {
+  claim is_broken_as_listed(result, typed, face, list.written)
+
+  word = typed.flat_map(part => part).map(glyph => letter_of(face, glyph))
+  prove word == chars_of(joined(typed), face)
+  add_breaks(typed, list.decide(word))
+}
+
+// Adds a break before each letter that `wanted` says has one, unless one was typed there.
+fn add_breaks(typed: Parts, wanted: [Bool]) -> Parts {
+  proved require wanted.size == joined(typed).size, wanted.first() != true
+
+  claim joined(result) == joined(typed)
+  claim every place in 0..=wanted.size {
+    breaks_at(result, place) == max(breaks_at(typed, place), Int(wanted.get(place) == true))
+  }
+
+  var parts: Parts = [], done = 0
+  for at, part in typed {
+    invariant joined(parts) == joined(typed[..at]) and done == joined(parts).size
+    invariant parts.is_empty() == (at == 0)
+    invariant every place in 0..=wanted.size {
+      breaks_at(parts, place)
+        == max(breaks_at(typed[..at], place), Int(place < done and wanted.get(place) == true))
     }
+
+    push_part(edit parts, part, wanted[done..])
+    done += part.size
   }
 
   parts
 }
 
+// Adds a part that was typed, split before each later letter that `wanted` says.
+fn push_part(edit parts: Parts, part: [Glyph], wanted: [Bool]) {
+  proved require part.size <= wanted.size
+
+  spec start = joined(old parts).size
+  claim parts.size > 0 and joined(parts) == joined(old parts) + part
+  claim every place: Int {
+    breaks_at(parts, place)
+      == breaks_at(old parts + [[]], place)
+        + Int(start < place < start + part.size and wanted[place - start])
+  }
+
+  parts.push([])
+  for at, glyph in part {
+    invariant parts.size > 0 and joined(parts) == joined(old parts) + part[..at]
+    invariant every place: Int {
+      breaks_at(parts, place)
+        == breaks_at(old parts + [[]], place)
+          + Int(start < place < start + at and wanted[place - start])
+    }
+
+    if at > 0 and wanted[at] { parts.push([]) }
+    parts[parts.size - 1].push(glyph)
+  }
+}
+
 // Returns the word that `split` would read as these parts.
 fn show(face: Font, parts: Parts) -> Text {
+  spec pieces = parts.map(part => chars_of(part, face))
+  claim result.chars.remaining() == marked(pieces)
+
   var word = List<Char>()
   for at, part in parts {
+    invariant word == marked(pieces[..at])
+
     if at > 0 { word.push('|') }
-    for glyph in part {
+    spec before = word
+    for done, glyph in part {
+      invariant word == before + escaped(pieces[at][..done])
+
       c = letter_of(face, glyph)
       if c is '|' | '\\' { word.push('\\') }
       word.push(c)
     }
+
+    proof last_piece_is_marked(pieces[..at + 1])
   }
 
   Text.from_chars(word)
@@ -92,6 +197,13 @@ fn letter_of(face: Font, glyph: Glyph) -> Char {
 pub fn split(word: Str, letters: Map<Char, Glyph>) -> Parts {
   claim succeeds == (parts_in(word.chars.remaining(), letters, []) is not none)
   claim if succeeds { parts_in(word.chars.remaining(), letters, []) == result }
+  claim if succeeds {
+    every part in result {
+      every glyph in part {
+        any _, known in letters { known == glyph }
+      }
+    }
+  }
 
   spec whole = parts_in(word.chars.remaining(), letters, [])
   var parts: Parts = [[]], is_escaped = false

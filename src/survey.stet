@@ -34,16 +34,45 @@ pub fn count_words(file: [u8]) -> WordCounts {
 }
 
 pub fn of(face: Font, list: BreakList, counts: WordCounts) -> Survey {
+  spec alphabet = setting.alphabet(face)
+
+  // There's an entry for each word that could have a ligature, and for no other.
+  claim every word, _ in counts {
+    if is_listable(face, alphabet, word) {
+      result.listed.has(entry_for(face, alphabet, list, word))
+    }
+  }
+
+  claim every entry, _ in result.listed {
+    any word, _ in counts {
+      is_listable(face, alphabet, word) and entry == entry_for(face, alphabet, list, word)
+    }
+  }
+
   letters = setting.alphabet(face)
   var found = Survey {}
   for word, count in counts {
+    invariant every done, _ in counts {
+      if not _rest.has(done) and is_listable(face, letters, done) {
+        found.listed.has(entry_for(face, letters, list, done))
+      }
+    }
+
+    invariant every entry, _ in found.listed {
+      any done, _ in counts {
+        is_listable(face, letters, done) and entry == entry_for(face, letters, list, done)
+      }
+    }
+
     found.words += count
-    unbroken = word.chars.filter(c => c != '|')
+    unbroken = word.char_list().filter(c => c != '|')
     lacking = unbroken.filter(c => not letters.has(c))
+    prove lacking.is_empty() == every c in unbroken { letters.has(c) }
     if not lacking.is_empty() {
       found.skipped += count
       found.missing.extend(lacking)
-    } else if has_replacement(face, unbroken.map(c => letters[c])) {
+    } else if has_replacement(face, letters, unbroken) {
+      prove is_listable(face, letters, word)
       found.listed.get_or_insert(entry_for(face, letters, list, word), 0) += count
     }
   }
@@ -51,13 +80,37 @@ pub fn of(face: Font, list: BreakList, counts: WordCounts) -> Survey {
   found
 }
 
-fn has_replacement(face: Font, glyphs: [Glyph]) -> Bool {
-  any at in 1..glyphs.size {
-    face.replacements.by_pair.find(Pair { left: glyphs[at - 1], right: glyphs[at] }) is not none
+// Whether the font has all of the word's letters, and a replacement for two that are neighbors.
+spec fn is_listable(face: Font, letters: Map<Char, Glyph>, word: Str) -> Bool {
+  unbroken = word.chars.remaining().filter(c => c != '|')
+  (every c in unbroken { letters.has(c) })
+    and any at in 1..unbroken.size { is_replaced(face, letters, unbroken[at - 1], unbroken[at]) }
+}
+
+spec fn is_replaced(face: Font, letters: Map<Char, Glyph>, first: Char, second: Char) -> Bool {
+  letters.get(first) is some(left)
+    and letters.get(second) is some(right)
+    and face.replacements.by_pair.find(Pair { left, right }) is not none
+}
+
+fn has_replacement(face: Font, letters: Map<Char, Glyph>, word: [Char]) -> Bool {
+  claim result == any at in 1..word.size { is_replaced(face, letters, word[at - 1], word[at]) }
+
+  for at in 1..word.size {
+    pair = Pair { left: letters[word[at - 1]], right: letters[word[at]] }
+    if face.replacements.by_pair.find(pair) is not none { return true }
   }
+
+  false
 }
 
 fn entry_for(face: Font, letters: Map<Char, Glyph>, list: BreakList, word: Str) -> Entry {
+  proved require setting.is_alphabet(letters, face)
+
+  // The word is shown just as `set` sets it.
+  claim result.word == setting.sample(face, letters, list, word).word
+  claim result.headline == setting.headline(face, setting.sample(face, letters, list, word))
+
   sample = setting.sample(face, letters, list, word) catch _ {
     panic("the word has only bars and the font's letters")
   }

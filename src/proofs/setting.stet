@@ -1,4 +1,4 @@
-// Lemmas for `breaks_are_found`.
+// Lemmas for `breaks_are_found` and `sample`.
 part of setting
 
 proof fn pieces_read_back(pieces: [List<Char>], letters: Map<Char, Glyph>) {
@@ -28,4 +28,32 @@ proof fn piece_reads_back(piece: [Char], rest: [Char], letters: Map<Char, Glyph>
     prove piece == [c] + piece[1..]
     piece_reads_back(piece[1..], rest, letters, begun + [letters[c]])
   }
+}
+
+proof fn parts_read_back(parts: [List<Glyph>], face: Font, letters: Map<Char, Glyph>) {
+  require parts.size > 0, is_alphabet(letters, face)
+  require every glyph in joined(parts) {
+    any _, known in letters { known == glyph }
+  }
+
+  spec pieces = parts.map(part => chars_of(part, face))
+  claim parts_in(marked(pieces), letters, []) == parts
+
+  prove every part in parts {
+    every glyph in part { letters.get(char_of(glyph, face)) == glyph }
+  }
+
+  prove every part in parts { glyphs_of(chars_of(part, face), letters) == part }
+  pieces_read_back(pieces, letters)
+}
+
+proof fn last_piece_is_marked(pieces: [List<Char>]) {
+  require pieces.size > 0
+
+  spec last = pieces.size - 1
+  claim if last > 0 {
+    marked(pieces) == marked(pieces[..last]) + ['|'] + escaped(pieces[last])
+  }
+
+  if last > 0 { last_piece_is_marked(pieces[1..]) }
 }
