@@ -32,11 +32,7 @@ pub fn BreakList.new(written: [Pattern]) -> BreakList {
   claim result.written == written
 
   var list = BreakList { letters: Trie(), bars: Map(), written: proof_only([]) }
-  for at, pattern in written {
-    invariant list.written == written[..at]
-
-    list.add(pattern)
-  }
+  for pattern in written { list.add(pattern) }
 
   list
 }

@@ -152,11 +152,6 @@ fn push_part(edit parts: Parts, part: [Glyph], wanted: [Bool]) {
   parts.push([])
   for at, glyph in part {
     invariant parts.size > 0 and joined(parts) == joined(old parts) + part[..at]
-    invariant every place: Int {
-      breaks_at(parts, place)
-        == breaks_at(old parts + [[]], place)
-          + Int(start < place < start + at and wanted[place - start])
-    }
 
     if at > 0 and wanted[at] { parts.push([]) }
     parts[parts.size - 1].push(glyph)

@@ -44,12 +44,7 @@ pub fn Trie.add(edit self, key: [Char]) -> Node {
   claim @keys.size >= (old @keys).size and every node, had in old @keys { @keys[node] == had }
 
   var node = root
-  for at, letter in key {
-    invariant node < @keys.size and @keys[node] == key[..at]
-    invariant @keys.size >= (old @keys).size and every kept, had in old @keys { @keys[kept] == had }
-
-    node = @add_child(node, letter)
-  }
+  for letter in key { node = @add_child(node, letter) }
 
   node
 }

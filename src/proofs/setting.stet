@@ -43,7 +43,6 @@ proof fn parts_read_back(parts: [List<Glyph>], face: Font, letters: Map<Char, Gl
     every glyph in part { letters.get(char_of(glyph, face)) == glyph }
   }
 
-  prove every part in parts { glyphs_of(chars_of(part, face), letters) == part }
   pieces_read_back(pieces, letters)
 }
 
