@@ -1,7 +1,8 @@
 # ligc
 
 Compiles letter widths, ligatures and spacing rules into a small binary metrics file
-([FORMAT.md](FORMAT.md)), sets sample words from that file, and decompiles it for editing.
+([FORMAT.md](FORMAT.md)), sets sample words from that file, surveys a manuscript's ligatures, and
+decompiles the file for editing.
 
 Build it with `stet release -o out/ligc`. Then:
 
@@ -35,10 +36,10 @@ Build it with `stet release -o out/ligc`. Then:
     $ out/ligc decompile press.lgm > edited.lig
 
 In a word, `|` marks a break, and `\|` and `\\` are the letters `|` and `\`. Put `--` before words
-that begin with a hyphen. The exit code is 1 if the rules, the metrics file or a word is refused, and
-2 for a wrong command line or a file that can't be read or written. If another program laid a file
-out in a way that `compile` wouldn't, `decompile` prints its rules, says that they would compile to
-different bytes, and exits with 1.
+that begin with a hyphen. The exit code is 1 if the rules, the metrics file, a list, a text or a word
+is refused, and 2 for a wrong command line or a file that can't be read or written. If another
+program laid a file out in a way that `compile` wouldn't, `decompile` prints its rules, says that
+they would compile to different bytes, and exits with 1.
 
 ## Writing rules
 
@@ -67,14 +68,58 @@ between the finished shapes. Rules that would never finish are rejected:
       line 4: "f i" becomes "f.alt i", which leads to "f.alt i"
       line 5: "f.alt i" becomes "f i", which leads to "f i" again
 
+## Listing breaks
+
+`set` and `survey` take `--breaks LIST`. A list suits any font, and has the encoding, comments and
+line ends of a source.
+
+| Statement | Meaning |
+|-|-|
+| `break f\|lich` | Break wherever these letters occur |
+| `join pf\|licht` | Make no break here, though a shorter pattern would |
+| `break auf\|l at start` | Only if no alphabetic character comes directly before. `at end` asks for none directly after, and `at both` for both |
+
+Unicode's letters and marks are *alphabetic*. A pattern is made of those, with at least one `|`, each
+between two of them. It matches before any replacement, overlaps included, ignoring case (by simple
+folding) and ignoring typed breaks. So `auf|l at start` matches `Neu-Auflage`, but not `Neu|auflage`.
+
+Of the matches that have a `|` at some place, the pattern with the most alphabetic characters
+decides it, and `break` wins a tie. A listed break acts like a typed one and is shown as one, and no
+`join` removes a break that you typed. A list's first mistake is reported with its line.
+
+## Surveying a manuscript
+
+    $ out/ligc compile examples/face.lig -o face.lgm > /dev/null
+    $ out/ligc survey face.lgm examples/book.txt --breaks examples/house.brk
+    3 Auf|lage: A u f l a g e = 3246
+    2 office: o ffi c e = 2216
+    1 Pflicht: P fl i c h t = 2612
+    1 auf|lage: a u f l a g e = 2968
+    1 fit: fi t = 834
+    1 höf|lich: h ö f l i c h = 2858
+    words: 15, listed: 9, skipped: 2
+    missing: Z ß
+
+The text has to be UTF-8. Its words are the longest runs of alphabetic characters, with any `|`
+between them as typed breaks, and it has no escapes. A word is listed if two neighboring letters
+have a replacement, even one that a break stops. Each line has a count, and the first line that `set`
+prints. The commonest come first, with ties in code point order. A word with a letter that the font
+lacks is skipped, and `missing` names those letters. The totals count every occurrence.
+
 ## What's proved, and what's only tested
 
-The proofs begin once a source's text has been read as glyphs and rules, and stop before anything
-is printed. They don't rule out a panic, or running out of memory.
+The proofs begin once a source has been read as glyphs and rules, a list as patterns and a manuscript
+as words. They stop before anything is printed, and don't rule out a panic or running out of memory.
 
 Proved:
-- **Breaks.** A word is split at just the breaks that you marked, in any font and with any escapes.
-  Each part gets just the shapes that it would get alone.
+- **Breaks.** A word is split at just the breaks that you typed and those that the list decides, in
+  any font and with any escapes, so no `join` removes one of yours. It's shown with just those
+  breaks, and each part gets just the shapes that it would get alone.
+- **Listed breaks.** A list breaks a place just if a matching `break` has a `|` there and no longer
+  matching pattern does. The order of its patterns makes no difference, and nor do repeats. Which
+  characters are alphabetic, and which differ only in case, is only tested.
+- **The survey.** It lists just the words whose letters the font has, with a replacement for two
+  neighbors. Each gets the first line that `set` makes for it with the same list.
 - **Shapes.** Those are the shapes that come of making one replacement at a time, from left to
   right. Each has its width from the table, and its kern with the next shape.
 - **Loops.** Replacements are accepted just if every pair is finished within 1,000,000 of them, and
@@ -99,6 +144,11 @@ Only tested:
   shapes, gaps, totals, the largest error, and a loop's steps and line numbers. The whole command is
   compared with a plain model ([src/model.tests](src/model.tests)), on generated sources whose rules
   have groups of up to four of seven glyphs.
+- Reading a list, finding a manuscript's words, and the survey's counts, order and missing letters.
+  `set --breaks` and `survey` are compared with a second model
+  ([src/list_model.tests](src/list_model.tests)), on generated lists of up to 12 short patterns.
+- A book of 500,000 different words is surveyed with 50,000 patterns, which takes about a second.
+  That time grows with the number of `|` in all the matches.
 - A pair that's written twice is always refused, and glyphs with the same instructions share a list.
 - The bytes are the ones that FORMAT.md describes.
 - Decompiling a compiled file and compiling it again gives the same bytes. For a file that another

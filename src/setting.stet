@@ -9,7 +9,7 @@ import ./pairs { Glyph, Pair }
 import ./patterns { Pattern }
 import ./widths { Width }
 
-// A word's letters, split at the breaks that the typesetter marked.
+// A word's letters, split at its breaks.
 pub type Parts = List<List<Glyph>>
 
 // A shape in a word that has been set, and the gap after it.
