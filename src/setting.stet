@@ -316,6 +316,8 @@ pub fn headline(face: Font, shown: Sample) -> Text {
 
 // Returns the headline, and then a table of the shapes' widths.
 pub fn describe(face: Font, shown: Sample) -> Text {
+  claim result.starts_with(headline(face, shown))
+
   var rows: List<List<Text>> = [["", "shape", "width", "gap"]]
   for one in shown.placed {
     gap = if one.gap == 0 { "" } else if one.gap > 0 { "+{one.gap}" } else { "{one.gap}" }
