@@ -1,12 +1,17 @@
 # Notes
 
 ## Open questions
-- **Is `Auf||lage` one word of a manuscript, or two?** A word has "any `|` between" its letters, so
-  `survey` takes it for one, and shows it with both bars, as `set` does. It then has a line apart
-  from `Auf|lage`. In a pattern, each `|` is "between two" letters, so there `||` is a mistake.
+- **Should `--across fl` join the f and the l of `Auf|lage`?** The ticket for `--across` says that a
+  replacement that makes a named shape is made at a break, but it doesn't lift rule 1, and its
+  reason is a variant of one letter. So rule 1 wins: a replacement that keeps neither letter still
+  stops at a break. The name is accepted, and serves for any replacement that keeps a letter.
+- **Is a shape that's put between two kept letters a ligature?** It's taken not to be, since each
+  letter keeps its own shape, so `--across arc` sets `c|t` as `c arc t`. The new shape goes before
+  the break: any replacement is made for `c arc`, and only a named one for `arc t`.
 
 ## Rules that must always hold
-1. No ligature forms across a break, typed or listed.
+1. No ligature forms across a break, typed or listed. Whatever `--across` names, the letters on its
+   two sides never join into one shape.
 2. Setting a word always comes to an end. Rules that would replace a pair forever are rejected, and
    the loop that I'm shown is a real one.
 3. The width error that I'm told is exactly the largest in the file, and no table of that size could
@@ -18,11 +23,16 @@
    half of a file.
 7. A word is broken at just the places that I typed and those that the list decides, whatever the
    order of its lines. No `join` removes a break that I typed.
-8. The survey shows each word just as `set` sets it with the same list.
+8. The survey shows each word just as `set` sets it with the same list and the same `--across`.
+9. Without `--across`, no replacement is made at a break, and each part is set as it would be alone.
+10. A word with no break, typed or listed, is set the same with any `--across`.
 
 ## Other rules
-- Kerns apply across a break (settled by the owner). Replacements that keep a letter count as
-  ligatures, and don't.
+- Kerns apply across a break (settled by the owner). A replacement that keeps a letter does so just
+  if `--across` names the shape that it makes.
+- `Auf||lage` is one word of a manuscript, and is shown as typed. In a pattern, `||` is a mistake
+  (both settled by the owner).
+- A soft hyphen or a zero-width non-joiner separates a manuscript's words (settled by the owner).
 - A pair that takes more than 1,000,000 replacements is rejected, with a message of its own, even if
   it would end (settled by the owner).
 - The width table has at most 256 entries, and an instruction list has no limit on its length
@@ -48,5 +58,6 @@
 - To a pattern, the letters `\|` and `\\` are like a hyphen: they end a match, and aren't alphabetic.
 - `survey` skips a word that has a lacking letter even if it wouldn't have been listed.
 - In a manuscript, any kind of line break separates words, but only LF counts for a line's number.
-- The metrics file is read first, then the list, and then the words or the text. Only the first of
-  them that's at fault is reported.
+- A SHAPE that couldn't be a glyph's name is refused like one that the font lacks, as it was typed.
+- The metrics file is read first, then the names after `--across` in the order given, then the list,
+  and then the words or the text. Only the first of them that's at fault is reported.
