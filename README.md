@@ -106,6 +106,10 @@ have a replacement, even one that a break stops. Each line has a count, and the 
 prints. The commonest come first, with ties in code point order. A word with a letter that the font
 lacks is skipped, and `missing` names those letters. The totals count every occurrence.
 
+**Beware of soft hyphens (U+00AD) and zero-width non-joiners (U+200C).** They can't be seen, but they
+separate words, so a word that has one is surveyed in pieces. Remove them first, or change them to
+`|` where they mark a break.
+
 ## What's proved, and what's only tested
 
 The proofs begin once a source has been read as glyphs and rules, a list as patterns and a manuscript

@@ -22,6 +22,10 @@ test "a word is a run of letters and marks, with the bars between them" {
     == ["a|b", "c||d", "e\u{301}", "f", "g", "h", "i", "j", "k", "l"]
 }
 
+test "a soft hyphen or a zero-width non-joiner separates words" {
+  expect count_words("Auf\u{ad}lage Auf\u{200c}lage").keys() == ["Auf", "lage"]
+}
+
 test "a word is listed for any replacement, even one that a break stops, and not for a kern" {
   expect surveyed("f|l ll lf f")
     == ["1 f|l: f l = 11", "1 ll: l fl l = 120", "words: 4, listed: 2, skipped: 0"]
