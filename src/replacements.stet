@@ -19,6 +19,14 @@ pub table Keep | keeps_left: Bool | keeps_right: Bool {
 
 pub data Replacement { glyph: Glyph, keep: Keep }
 
+// The shapes that the typesetter wants at a break too.
+pub type Across = Set<Glyph>
+
+// One that keeps neither letter would be a ligature across the break, so naming it isn't enough.
+fn Replacement.is_made_at_break(self, across: Across) -> Bool {
+  @keep is not :neither and across.has(@glyph)
+}
+
 // Replacements that have passed `check`. The outcomes that it found are the proof that `apply`
 // ends.
 pub type Replacements { pub readonly by_pair: PairTable<Replacement>, known: ProofOnly<Outcomes> }
@@ -179,6 +187,21 @@ pub fn Replacements.apply(self, letters: [Glyph]) -> List<Glyph> {
       and result == rewritten(@by_pair, letters, replaced.count)
   }
 
+  @rewrite(letters, none)
+}
+
+// Returns the glyphs that a pair becomes, if it has a break in it. Only the last is after the
+// break.
+pub fn Replacements.apply_at_break(self, pair: Pair, across: Across) -> List<Glyph> {
+  claim terminates
+
+  @rewrite([pair.left, pair.right], across)
+}
+
+// If there's an `across`, a break comes before the last glyph, whatever that glyph is replaced by.
+fn Replacements.rewrite(self, letters: [Glyph], across: read Across?) -> List<Glyph> {
+  claim terminates
+
   var done = List<Glyph>(), pending = letters.reversed()
   spec var replaced = Count { count: 0 }
   prove unread(@by_pair, [], replaced.count).size < 2
@@ -200,6 +223,10 @@ pub fn Replacements.apply(self, letters: [Glyph]) -> List<Glyph> {
     }
 
     if @by_pair.find(Pair { left, right }) is some(replacement) {
+      if pending.is_empty() and across is some(named) and not replacement.is_made_at_break(named) {
+        return done + [left, right]
+      }
+
       spec replaced = Count { count: replaced.count + 1 }
       if replacement.keep.keeps_right { pending.push(right) }
       if replacement.keep.keeps_left {

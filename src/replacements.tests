@@ -20,6 +20,39 @@ test "a new glyph meets the next letter, but not the one before" {
   expect checked([rule(0, 1, 2, :neither), rule(0, 2, 3, :neither)]).apply([0, 0, 1]) == [0, 2]
 }
 
+// Returns what 0|1 becomes.
+fn at_break(rules: List<Rule<Replacement>>, named: List<Glyph>) -> List<Glyph> {
+  checked(rules).apply_at_break(Pair { left: 0, right: 1 }, Set.of(named))
+}
+
+test "a replacement is made at a break if its shape is named" {
+  expect at_break([rule(0, 1, 2, :left)], [2]) == [0, 2]
+  expect at_break([rule(0, 1, 2, :right)], [2]) == [2, 1]
+  expect at_break([rule(0, 1, 2, :both)], [2]) == [0, 2, 1]
+  expect at_break([rule(0, 1, 2, each(Keep.all))], [0, 1, 3]) == [0, 1]
+}
+
+test "two letters never join into one shape at a break, even a named one" {
+  expect at_break([rule(0, 1, 2, :neither)], [2]) == [0, 1]
+  expect at_break([rule(0, 1, 2, :right), rule(2, 1, 3, :neither)], [2, 3]) == [2, 1]
+  expect at_break([rule(0, 1, 2, :left), rule(0, 2, 3, :neither)], [2, 3]) == [0, 2]
+}
+
+test "only another named shape may follow at the same break" {
+  rules: List<Rule<Replacement>> = [rule(0, 1, 2, :right), rule(2, 1, 3, :left)]
+  expect at_break(rules, [2, 3]) == [2, 3]
+  expect at_break(rules, [2]) == [2, 1] and at_break(rules, [3]) == [0, 1]
+}
+
+test "a shape between two kept letters goes before the break" {
+  expect at_break([rule(0, 1, 2, :both), rule(0, 2, 3, :neither)], [2]) == [3, 1]
+  expect at_break([rule(0, 1, 2, :both), rule(2, 1, 3, :left)], [2]) == [0, 2, 1]
+  expect at_break([rule(0, 1, 2, :both), rule(2, 1, 3, :left)], [2, 3]) == [0, 2, 3]
+
+  // Stopping at 0 0 as well would come back to 0 1 forever, in rules that have no loop.
+  expect at_break([rule(0, 1, 0, :both), rule(0, 0, 3, :neither)], [0]) == [3, 1]
+}
+
 test "a loop is shown without the rules that lead into it" {
   expect checked([
     rule(0, 3, 1, :right),
