@@ -105,7 +105,7 @@ fn expect_faithful(file: [u8], face: Font) {
       expect remade.kerns.find(pair) == face.kerns.find(pair)
 
       word: setting.Parts = [[left], [right], [left, right] + glyphs]
-      expect setting.set(remade, word) == setting.set(face, word)
+      expect setting.set(remade, Set(), word) == setting.set(face, Set(), word)
     }
   }
 }

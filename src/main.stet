@@ -10,6 +10,7 @@ import ./metrics_file
 import ./names
 import ./patterns
 import ./report
+import ./replacements { Across }
 import ./setting
 import ./source { Mistake }
 import ./survey
@@ -72,7 +73,7 @@ fn run(command: Command) {
     }
     :set(metrics, words, breaking) => {
       face = decode(metrics, io.read(metrics.path()))
-      print(set_words(face, read_list(breaking), words))
+      print(set_words(face, read_list(breaking), Across(), words))
     }
     :survey(metrics, text, breaking) => survey_file(metrics, text, breaking)
     :decompile(metrics) => decompile_file(metrics)
@@ -138,12 +139,15 @@ fn read_list(breaking: Breaking) -> BreakList {
   BreakList(patterns.parse(io.read(list.path()))) catch Mistake(e) { fail located(list, e) }
 }
 
-fn set_words(face: Font, list: BreakList, words: [Text]) -> Text {
+fn set_words(face: Font, list: BreakList, across: Across, words: [Text]) -> Text {
   letters = setting.alphabet(face)
   samples = words.map(argument => {
     word = system.raw_name_bytes(argument).into_text()
       else fail refused("{argument}: this word isn't UTF-8 text")
-    sample = setting.sample(face, letters, list, word) catch bad { fail refused("{word}: {bad}") }
+    sample = setting.sample(face, letters, list, across, word) catch bad {
+      fail refused("{word}: {bad}")
+    }
+
     setting.describe(face, sample)
   })
 
@@ -154,5 +158,5 @@ fn survey_file(metrics: cli.File, text: cli.File, breaking: Breaking) {
   face = decode(metrics, io.read(metrics.path()))
   list = read_list(breaking)
   counts = survey.count_words(io.read(text.path())) catch Mistake(e) { fail located(text, e) }
-  print(survey.of(face, list, counts).describe())
+  print(survey.of(face, list, Across(), counts).describe())
 }

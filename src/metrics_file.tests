@@ -85,7 +85,7 @@ test "an altered file with a new checksum is refused, or can set every pair" (
   face = decode(with_checksum(contents)) catch _ { return }
   for left in 0..face.names.size {
     for right in 0..face.names.size {
-      expect setting.set(face, [[left, right]]).all(placed => placed.glyph < face.names.size)
+      expect setting.set(face, Set(), [[left, right]]).all(placed => placed.glyph < face.names.size)
     }
   }
 }

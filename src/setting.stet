@@ -7,6 +7,7 @@ import ./font { Font, Gap, spell }
 import ./names { Name }
 import ./pairs { Glyph, Pair }
 import ./patterns { Pattern }
+import ./replacements { Across, Replacements }
 import ./widths { Width }
 
 // A word's letters, split at its breaks.
@@ -45,25 +46,33 @@ pub fn alphabet(face: Font) -> Map<Char, Glyph> {
 }
 
 // Sets a word with its typed breaks and the list's. `letters` is the font's alphabet.
-pub fn sample(face: Font, letters: Map<Char, Glyph>, list: BreakList, word: Str) -> Sample {
+pub fn sample(
+  face: Font,
+  letters: Map<Char, Glyph>,
+  list: BreakList,
+  across: Across,
+  word: Str,
+) -> Sample {
   proved require is_alphabet(letters, face)
 
   // No list makes a word fail.
   claim succeeds == (parts_in(word.chars.remaining(), letters, []) is not none)
 
-  // The word that's shown has just the right breaks, and each of its parts is set alone.
+  // The word that's shown has just the right breaks, and is set with them.
   claim if succeeds {
     spec typed = split(word, letters)
     spec shown = with_listed_breaks(face, list, typed)
     parts_in(result.word.chars.remaining(), letters, []) == shown
       and is_broken_as_listed(shown, typed, face, list.written)
-      and shapes_of(result.placed) == shown.flat_map(part => face.replacements.apply(part))
-      and result.placed == set(face, shown)
+      and result.placed == set(face, across, shown)
+      and if across.is_empty() {
+        shapes_of(result.placed) == shown.flat_map(part => face.replacements.apply(part))
+      }
   }
 
   parts = with_listed_breaks(face, list, split(word, letters))
   proof parts_read_back(parts, face, letters)
-  Sample { word: show(face, parts), placed: set(face, parts) }
+  Sample { word: show(face, parts), placed: set(face, across, parts) }
 }
 
 pub spec fn is_alphabet(letters: Map<Char, Glyph>, face: Font) -> Bool {
@@ -269,12 +278,14 @@ pub proof fn breaks_are_found(word: Str, pieces: [List<Char>], letters: Map<Char
   pieces_read_back(pieces, letters)
 }
 
-pub fn set(face: Font, parts: Parts) -> List<Placed> {
-  // Each part has just the shapes that it would have alone.
-  claim shapes_of(result) == parts.flat_map(letters => face.replacements.apply(letters))
+pub fn set(face: Font, across: Across, parts: Parts) -> List<Placed> {
+  // If no shape is named, each part has just the shapes that it would have alone.
+  claim if across.is_empty() {
+    shapes_of(result) == parts.flat_map(letters => face.replacements.apply(letters))
+  }
 
   // Whatever the rules are, letters with a break between each two stay those letters.
-  claim if parts.all(letters => letters.size <= 1) {
+  claim if across.is_empty() and parts.all(letters => letters.size <= 1) {
     shapes_of(result) == parts.flat_map(letters => letters)
   }
 
@@ -291,7 +302,7 @@ pub fn set(face: Font, parts: Parts) -> List<Placed> {
 
   claim terminates
 
-  shapes = parts.flat_map(letters => face.replacements.apply(letters))
+  shapes = shapes_for(face.replacements, across, parts)
   List.filled_by(shapes.size, at => {
     Placed {
       glyph: shapes[at],
@@ -299,6 +310,25 @@ pub fn set(face: Font, parts: Parts) -> List<Placed> {
       gap: gap_after(face, shapes, at),
     }
   })
+}
+
+fn shapes_for(rules: Replacements, across: Across, parts: Parts) -> List<Glyph> {
+  var shapes = List<Glyph>()
+  for part in parts { add_shapes(edit shapes, rules, across, part) }
+  shapes
+}
+
+// Adds a part's shapes to those before its break. Its first letter meets the last of those first.
+fn add_shapes(edit shapes: List<Glyph>, rules: Replacements, across: Across, part: [Glyph]) {
+  if across.is_empty() or shapes.is_empty() or part.is_empty() {
+    shapes.append(rules.apply(part))
+    return
+  }
+
+  left = shapes.remove(shapes.size - 1)
+  met = rules.apply_at_break(Pair { left, right: part[0] }, across)
+  shapes.extend(met[..met.size - 1])
+  shapes.append(rules.apply(met[met.size - 1..] + part[1..]))
 }
 
 fn gap_after(face: Font, shapes: [Glyph], at: Int) -> Gap {

@@ -6,8 +6,9 @@ const press: Str = embed "../examples/press.lig"
 
 fn font_of(text: Str) -> Font { compiler.compile(source.parse(text)).font }
 
-fn shapes(face: Font, word: Str) -> Text {
-  spell(face.names, set(face, split(word, alphabet(face))).map(placed => placed.glyph))
+fn shapes(face: Font, word: Str, named: [Str] = []) -> Text {
+  across = Set.of(named.map(name => Glyph(face.names.find(:shape(name)) else panic("no {name}"))))
+  spell(face.names, set(face, across, split(word, alphabet(face))).map(placed => placed.glyph))
 }
 
 test "ligatures form, but not across a break" {
@@ -22,6 +23,25 @@ test "a break also stops the replacements that keep a letter" {
   face = font_of(press)
   expect shapes(face, "fjQuct") == "f.short j Q u.low c arc t"
   expect shapes(face, "f|jQ|uc|t") == "f j Q u c t"
+}
+
+test "a named shape is made at each break, and a bar at an end has no pair" {
+  face = font_of(press)
+  named: List<Str> = ["f.short", "u.low", "arc"]
+  expect shapes(face, "f|jQ|uc|t", named) == "f.short j Q u.low c arc t"
+  expect shapes(face, "f|jQ|uc|t", ["u.low"]) == "f j Q u.low c t"
+  expect shapes(face, "|j|f|||j|f|", named) == "j f.short j f"
+  expect shapes(face, each("", "|", "||"), named) == ""
+}
+
+test "a break's pair is the shape before it, and the letter after it as typed" {
+  face = font_of(press + "glyph t.alt 1\nreplace t and fi with t.alt keeping right")
+  expect shapes(face, "ff|j", ["f.short"]) == "ff j"
+  expect shapes(face, "t|fi", ["t.alt"]) == "t fi"
+}
+
+test "naming a ligature doesn't let it form across a break" {
+  expect shapes(font_of(press), "f|lf|f|iffl", ["fl", "ff", "fi", "ffi"]) == "f l f f i ffl"
 }
 
 type Letter = f | i | l | c | t | j
@@ -51,12 +71,12 @@ test "gaps are between the finished shapes, even across a break" {
       l        279
 
     """
-  expect describe(face, sample(face, alphabet(face), BreakList([]), "Afif|l")) == expected
+  expect describe(face, sample(face, alphabet(face), BreakList([]), Across(), "Afif|l")) == expected
 }
 
 fn shown_with(list: Str, word: Str) -> Text {
   face = font_of(press + "glyph | 1\nglyph \\ 1")
-  sample(face, alphabet(face), BreakList(patterns.parse(list)), word).word
+  sample(face, alphabet(face), BreakList(patterns.parse(list)), Across(), word).word
 }
 
 test "a word is shown as typed, with a bar at each listed break that has none" {

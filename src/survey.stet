@@ -5,6 +5,7 @@ import ./font { Font }
 import ./names { Name }
 import ./pairs { Glyph, Pair }
 import ./patterns { is_alphabetic }
+import ./replacements { Across }
 import ./setting
 import ./source
 
@@ -33,19 +34,19 @@ pub fn count_words(file: [u8]) -> WordCounts {
   counts
 }
 
-pub fn of(face: Font, list: BreakList, counts: WordCounts) -> Survey {
+pub fn of(face: Font, list: BreakList, across: Across, counts: WordCounts) -> Survey {
   spec alphabet = setting.alphabet(face)
 
   // There's an entry for each word that could have a ligature, and for no other.
   claim every word, _ in counts {
     if is_listable(face, alphabet, word) {
-      result.listed.has(entry_for(face, alphabet, list, word))
+      result.listed.has(entry_for(face, alphabet, list, across, word))
     }
   }
 
   claim every entry, _ in result.listed {
     any word, _ in counts {
-      is_listable(face, alphabet, word) and entry == entry_for(face, alphabet, list, word)
+      is_listable(face, alphabet, word) and entry == entry_for(face, alphabet, list, across, word)
     }
   }
 
@@ -54,13 +55,13 @@ pub fn of(face: Font, list: BreakList, counts: WordCounts) -> Survey {
   for word, count in counts {
     invariant every done, _ in counts {
       if not _rest.has(done) and is_listable(face, letters, done) {
-        found.listed.has(entry_for(face, letters, list, done))
+        found.listed.has(entry_for(face, letters, list, across, done))
       }
     }
 
     invariant every entry, _ in found.listed {
       any done, _ in counts {
-        is_listable(face, letters, done) and entry == entry_for(face, letters, list, done)
+        is_listable(face, letters, done) and entry == entry_for(face, letters, list, across, done)
       }
     }
 
@@ -73,7 +74,7 @@ pub fn of(face: Font, list: BreakList, counts: WordCounts) -> Survey {
       found.missing.extend(lacking)
     } else if has_replacement(face, letters, unbroken) {
       prove is_listable(face, letters, word)
-      found.listed.get_or_insert(entry_for(face, letters, list, word), 0) += count
+      found.listed.get_or_insert(entry_for(face, letters, list, across, word), 0) += count
     }
   }
 
@@ -104,14 +105,20 @@ fn has_replacement(face: Font, letters: Map<Char, Glyph>, word: [Char]) -> Bool 
   false
 }
 
-fn entry_for(face: Font, letters: Map<Char, Glyph>, list: BreakList, word: Str) -> Entry {
+fn entry_for(
+  face: Font,
+  letters: Map<Char, Glyph>,
+  list: BreakList,
+  across: Across,
+  word: Str,
+) -> Entry {
   proved require setting.is_alphabet(letters, face)
 
   // The word is shown just as `set` sets it.
-  claim result.word == setting.sample(face, letters, list, word).word
-  claim result.headline == setting.headline(face, setting.sample(face, letters, list, word))
+  claim result.word == setting.sample(face, letters, list, across, word).word
+  claim result.headline == setting.headline(face, setting.sample(face, letters, list, across, word))
 
-  sample = setting.sample(face, letters, list, word) catch _ {
+  sample = setting.sample(face, letters, list, across, word) catch _ {
     panic("the word has only bars and the font's letters")
   }
 

@@ -13,7 +13,7 @@ const rules = """
 
 fn surveyed(text: Str, list: Str = "") -> List<Text> {
   face = compiler.compile(source.parse(rules)).font
-  printed = of(face, BreakList(patterns.parse(list)), count_words(text)).describe()
+  printed = of(face, BreakList(patterns.parse(list)), Across(), count_words(text)).describe()
   printed.lines().map(line => "{line}")
 }
 
