@@ -7,7 +7,7 @@ import ./compiler
 import ./decompiler
 import ./font { Font }
 import ./metrics_file
-import ./names
+import ./names { Name }
 import ./patterns
 import ./report
 import ./replacements { Across }
@@ -29,14 +29,15 @@ data Output {
 }
 
 data Breaking {
-  breaks: cli.File?,  // a list of patterns that say where to break words
+  breaks: cli.File?,   // a list of patterns that say where to break words
+  across: List<Text>,  // make this shape at a break too, unless it joins two letters
 }
 
 type Words = List<Text> where it.size > 0
 
 Command is cli.Cli
 Output is cli.Cli { out as "-o --out" }
-Breaking is cli.Cli { breaks as "--breaks LIST" }
+Breaking is cli.Cli { breaks as "--breaks LIST", across as "--across SHAPE" }
 
 // Only `compile_file` changes a file, so its claims cover all that's saved.
 claim never uses files except [files.read, compile_file]
@@ -73,7 +74,8 @@ fn run(command: Command) {
     }
     :set(metrics, words, breaking) => {
       face = decode(metrics, io.read(metrics.path()))
-      print(set_words(face, read_list(breaking), Across(), words))
+      across = find_shapes(face, breaking.across)
+      print(set_words(face, read_list(breaking), across, words))
     }
     :survey(metrics, text, breaking) => survey_file(metrics, text, breaking)
     :decompile(metrics) => decompile_file(metrics)
@@ -134,6 +136,25 @@ fn decode(metrics: cli.File, file: [u8]) -> Font {
   metrics_file.decode(file) catch bad { fail refused("{metrics.text()}: {bad}") }
 }
 
+fn find_shapes(face: Font, arguments: [Text]) -> Across {
+  var across = Across()
+  if arguments.is_empty() { return across }
+  glyph_of = face.glyphs_by_name()
+  for argument in arguments {
+    if read_name(argument) is some(name) and glyph_of.get(name) is some(glyph) {
+      across.add(glyph)
+    } else {
+      fail refused("the font has no glyph \"{argument}\"")
+    }
+  }
+
+  across
+}
+
+fn read_name(argument: Str) -> Name? {
+  names.parse(try system.raw_name_bytes(argument).into_text())
+}
+
 fn read_list(breaking: Breaking) -> BreakList {
   list = breaking.breaks else return BreakList([])
   BreakList(patterns.parse(io.read(list.path()))) catch Mistake(e) { fail located(list, e) }
@@ -156,7 +177,8 @@ fn set_words(face: Font, list: BreakList, across: Across, words: [Text]) -> Text
 
 fn survey_file(metrics: cli.File, text: cli.File, breaking: Breaking) {
   face = decode(metrics, io.read(metrics.path()))
+  across = find_shapes(face, breaking.across)
   list = read_list(breaking)
   counts = survey.count_words(io.read(text.path())) catch Mistake(e) { fail located(text, e) }
-  print(survey.of(face, list, Across(), counts).describe())
+  print(survey.of(face, list, across, counts).describe())
 }

@@ -14,3 +14,10 @@ grep -q "this word isn't UTF-8 text" errors
 # That letter itself can be set.
 "$PROGRAM" set font.lgm "$(printf '\364\217\273\251')" > sample
 grep -q ': U+10FEE9 = 7$' sample
+
+# The same goes for a name after --across.
+code=0
+"$PROGRAM" set font.lgm --across "$(printf '\351')" '' > sample 2> errors || code=$?
+test "$code" -eq 1
+grep -q "the font has no glyph" errors
+"$PROGRAM" set font.lgm --across "$(printf '\364\217\273\251')" '' > sample
