@@ -8,7 +8,9 @@ pub const rules = """
   glyph - 1000
   glyph | 10000
   glyph joined 100000
+  glyph variant 1000000
   replace f and f é with joined
+  replace é and f with variant keeping right
   kern F f and é by 5
   """
 
@@ -109,7 +111,7 @@ pub fn surveyed(list: [Statement], text: [Keystroke], first_line: fn(Str) -> Tex
   var listed = List<Text>()
   for word in words {
     letters = typed(unmarked(word))
-    if not word.has(:lacking) and (letters.contains("ff") or letters.contains("fé")) {
+    if not word.has(:lacking) and ["ff", "fé", "éf"].any(pair => letters.contains(pair)) {
       listed.push(shown(list, word))
     }
   }

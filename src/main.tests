@@ -692,6 +692,9 @@ test "a ligature doesn't form across a break, even if it's named" with scenarios
 
 type Typings = List<Typing> where it.size <= 4
 
+// Each test runs with no shape named, and with both of the font's.
+const namings: List<Text> = ["", "--across variant --across joined"]
+
 fn with_drawn_list(list: Statements, scene: fn()) {
   scenarios.run(main, autostart: false, files: [("small.lig", list_model.rules)], () => {
     expect run_command("compile small.lig -o small.lgm").exit_code == 0
@@ -714,9 +717,12 @@ test "a drawn list gives what typing the model's breaks would" (
   typed = words.map(word => list_model.typed(word))
   marked = words.map(word => list_model.shown(list, word))
   with_drawn_list(list, () => {
-    by_hand = run_command("set small.lgm -- {shlex.join(marked)}")
-    expect by_hand.exit_code == 0
-    expect run_command("set small.lgm --breaks drawn.brk -- {shlex.join(typed)}") == by_hand
+    for across in namings {
+      by_hand = run_command("set small.lgm {across} -- {shlex.join(marked)}")
+      expect by_hand.exit_code == 0
+      expect run_command("set small.lgm {across} --breaks drawn.brk -- {shlex.join(typed)}")
+        == by_hand
+    }
   })
 }
 
@@ -728,11 +734,14 @@ test "a drawn manuscript gives the model's survey, with the lines that set print
   text = (drawn + list.map(statement => statement.letters())).flat_map(run => run + [:hyphen])
   with_drawn_list(list, () => {
     write_file("drawn.txt", list_model.typed(text))
-    stdout = list_model.surveyed(list, text, word => {
-      "{run_command("set small.lgm --breaks drawn.brk '{word}'").stdout.lines()[0]}"
-    })
+    for across in namings {
+      options = "--breaks drawn.brk {across}"
+      stdout = list_model.surveyed(list, text, word => {
+        "{run_command("set small.lgm {options} '{word}'").stdout.lines()[0]}"
+      })
 
-    expect run_command("survey small.lgm drawn.txt --breaks drawn.brk") == CommandResult { stdout }
+      expect run_command("survey small.lgm drawn.txt {options}") == CommandResult { stdout }
+    }
   })
 }
 
@@ -786,11 +795,12 @@ fn expect_true_report(draft: Draft, printed: Str) -> Map<Text, Int> {
 }
 
 // Checks that `set` prints the model's shapes, widths, gaps and totals.
-fn expect_true_samples(draft: Draft, stored: Map<Text, Int>, words: [Word]) {
+fn expect_true_samples(draft: Draft, stored: Map<Text, Int>, named: [Glyph], words: [Word]) {
+  options = named.map(glyph => "--across '{glyph.spelling}'").join(" ")
   typed = words.map(model.typed)
-  set = run_command("set drawn.lgm -- {shlex.join(typed)}")
+  set = run_command("set drawn.lgm {options} -- {shlex.join(typed)}")
   expect set.exit_code == 0 and set.stderr == ""
-  expect unaligned(set.stdout) == words.flat_map(word => draft.sample(word, stored))
+  expect unaligned(set.stdout) == words.flat_map(word => draft.sample(word, stored, named))
 }
 
 // Checks that a loop is real: each step is its line's rule, and setting its pair meets the next.
@@ -875,6 +885,7 @@ test "a drawn source gives the model's shapes, widths and error, through its fil
   glyphs: Glyphs,
   lines: Lines,
   words: SampleWords,
+  named: Group,
 ) with scenarios {
   set_time_limit(120s)
   scenarios.run(main, autostart: false, () => {
@@ -890,7 +901,16 @@ test "a drawn source gives the model's shapes, widths and error, through its fil
       samples.push([:letter(left), :mark, :letter(right)])
     }
 
-    expect_true_samples(draft, stored, samples)
+    expect_true_samples(draft, stored, [], samples)
+
+    // A named shape may be made from another shape, and may meet the next letter or the next break.
+    for (left, right) in every_pair() {
+      pair: Word = [:letter(left), :letter(right)]
+      samples.push(pair + [:mark] + pair + [:mark, :letter(right), :mark, :mark, :letter(left)])
+    }
+
+    expect_true_samples(draft, stored, named.members(), samples)
+    expect_true_samples(draft, stored, Glyph.all, samples)
 
     decompiled = run_command("decompile drawn.lgm")
     write_file("again.lig", decompiled.stdout)

@@ -160,18 +160,39 @@ pub fn typed(word: Word) -> Text {
   word.map(stroke => if stroke is :letter(glyph) { "{glyph.typed}" } else { "|" }).join("")
 }
 
-// Returns the lines that `set` prints for a word, with single spaces. `stored` has the widths.
-pub fn Draft.sample(self, word: Word, stored: Map<Text, Int>) -> List<Text> {
-  var shapes = List<Glyph>()
-  for part in word.split_where(stroke => stroke is :mark) {
-    var letters = List<Glyph>()
-    for stroke in part {
-      if stroke is :letter(glyph) and glyph.typed != "" { letters.push(glyph) }
-    }
+// Whether the pair's replacement makes a named shape, and leaves a shape on each side of a break.
+fn Draft.is_made_at_break(self, left: Glyph, right: Glyph, named: [Glyph]) -> Bool {
+  @replacement(left, right) is some((at, made))
+    and @lines[at] is :replace(_, _, new, _)
+    and named.has(new)
+    and made.size > 1
+}
 
-    shapes.append(@rewrite(letters, (_, _) => true) else panic("nothing stops it"))
+// Rewrites a whole word in place, with its marks still in it.
+fn Draft.shapes(self, written: Word, named: [Glyph]) -> List<Glyph> {
+  var word = written.filter(stroke => not (stroke is :letter(glyph) and glyph.typed == "")), at = 0
+  while at < word.size {
+    next = at + 1 + (word[at + 1..].find_where(stroke => stroke is not :mark) else break)
+    marks = word[at + 1..next]
+    if word[at] is :letter(left)
+        and word[next] is :letter(right)
+        and @replacement(left, right) is some((_, made))
+        and (marks.is_empty() or @is_made_at_break(left, right, named)) {
+      strokes = made.map(glyph => Stroke.letter(glyph))
+      last = strokes.size - 1
+      word = word[..at] + strokes[..last] + marks + strokes[last..] + word[next + 1..]
+    } else {
+      at = next
+    }
   }
 
+  word.filter_map(stroke => if stroke is :letter(glyph) { some(glyph) } else { none })
+}
+
+// Returns the lines that `set` prints for a word, with single spaces. `stored` has the widths, and
+// `named` the shapes after --across.
+pub fn Draft.sample(self, word: Word, stored: Map<Text, Int>, named: [Glyph]) -> List<Text> {
+  shapes = @shapes(word, named)
   var rows: List<Text> = ["shape width gap"], total = 0
   for at, shape in shapes {
     width = stored[shape.spelling]

@@ -29,3 +29,14 @@ test "$(grep -c 'f|lame: ' survey)" -eq 500000
 tr -d '\n' < book.txt | "$PROGRAM" survey font.lgm /dev/stdin --breaks stems.brk > survey
 test "$(tr -cd '|' < survey | wc -c)" -eq 50000
 grep -qx 'words: 1, listed: 1, skipped: 0' survey
+
+# Each word has a break, and a named shape is made there. The same goes for the book as one word.
+printf 'glyph f.short 2\nreplace f and h with f.short keeping right\n' >> font.lig
+"$PROGRAM" compile font.lig -o font.lgm > report
+tr l h < book.txt > short.txt
+echo 'break f|h' > short.brk
+"$PROGRAM" survey font.lgm short.txt --breaks short.brk --across f.short > survey
+test "$(grep -c 'f|hame: .* f.short h a m e = 12$' survey)" -eq 500000
+tr -d '\n' < short.txt > word.txt
+"$PROGRAM" survey font.lgm word.txt --breaks short.brk --across f.short > survey
+grep -q ' = 6000000$' survey

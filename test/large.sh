@@ -24,6 +24,10 @@ grep -q '^aa: g99999 a = ' sample
 grep -qx 'a|a: a a = 390' sample
 round_trip chain
 
+# The chain is followed at a break, as far as its shapes are named.
+"$PROGRAM" set chain.lgm 'a|a' $(seq -f '--across=g%.0f' 0 19999) > sample
+grep -q '^a|a: g19999 a = ' sample
+
 # One more rule closes the chain into a loop, and each of its steps is shown.
 echo 'replace g99999 and a with g0 keeping right' >> chain.lig
 code=0
