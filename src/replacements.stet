@@ -180,6 +180,7 @@ fn outcome(by_pair: PairTable<Replacement>, known: Outcomes, pair: Pair) -> Outc
 pub fn Replacements.apply(self, letters: [Glyph]) -> List<Glyph> {
   claim terminates
   claim if letters.size <= 1 { result == letters }
+  claim result.is_empty() == letters.is_empty()
 
   // They're what plain rewriting leaves, once it has nothing more to replace.
   claim any replaced: Count {
@@ -195,12 +196,41 @@ pub fn Replacements.apply(self, letters: [Glyph]) -> List<Glyph> {
 pub fn Replacements.apply_at_break(self, pair: Pair, across: Across) -> List<Glyph> {
   claim terminates
 
+  // They're what plain rewriting leaves, the first time that it has to stop.
+  claim any replaced: Count {
+    first_stops_after(@by_pair, across, [pair.left, pair.right], replaced.count)
+      and result == rewritten(@by_pair, [pair.left, pair.right], replaced.count)
+  }
+
+  // Whatever is named, each side still has a shape of its own.
+  claim result.size >= 2
+  claim result[result.size - 1] == pair.right or across.has(result[result.size - 1])
+  claim if not may_cross(@by_pair, across, pair) { result == [pair.left, pair.right] }
+
   @rewrite([pair.left, pair.right], across)
 }
 
 // If there's an `across`, a break comes before the last glyph, whatever that glyph is replaced by.
 fn Replacements.rewrite(self, letters: [Glyph], across: read Across?) -> List<Glyph> {
   claim terminates
+  claim if letters.size <= 1 { result == letters }
+  claim result.is_empty() == letters.is_empty()
+  claim any replaced: Count {
+    result == rewritten(@by_pair, letters, replaced.count)
+      and if across is some(named) {
+        first_stops_after(@by_pair, named, letters, replaced.count)
+      } else {
+        unread(@by_pair, letters, replaced.count).size < 2
+      }
+  }
+
+  claim if across is some(named) and letters is [first, second] {
+    result.size >= 2
+      and (result[result.size - 1] == second or named.has(result[result.size - 1]))
+      and if not may_cross(@by_pair, named, Pair { left: first, right: second }) {
+        result == letters
+      }
+  }
 
   var done = List<Glyph>(), pending = letters.reversed()
   spec var replaced = Count { count: 0 }
@@ -220,6 +250,19 @@ fn Replacements.rewrite(self, letters: [Glyph], across: read Across?) -> List<Gl
         unread(@by_pair, letters, total.count) == unread(@by_pair, rest, more)
           and rewritten(@by_pair, letters, total.count) == done + rewritten(@by_pair, rest, more)
       }
+    }
+
+    invariant if across is some(named) {
+      never_stops_before(@by_pair, named, letters, replaced.count)
+    }
+
+    invariant if across is some(named) and letters is [first, second] {
+      spec last = pending.first() else left
+      (pending.size > 0 or done.size > 0)
+        and (last == second or named.has(last))
+        and if not may_cross(@by_pair, named, Pair { left: first, right: second }) {
+          done + [left] + pending.reversed() == letters
+        }
     }
 
     if @by_pair.find(Pair { left, right }) is some(replacement) {
@@ -277,6 +320,47 @@ pub spec fn unread(by_pair: PairTable<Replacement>, word: [Glyph], count: Int) -
   pair = Pair { left: word[0], right: word[1] }
   replacement = by_pair.find(pair) else return unread(by_pair, word[1..], count)
   if count <= 0 { word } else { unread(by_pair, replacement.of(pair) + word[2..], count - 1) }
+}
+
+// Whether the pair has a replacement that makes a named shape, and doesn't join the two into one.
+pub spec fn may_cross(by_pair: PairTable<Replacement>, across: Across, pair: Pair) -> Bool {
+  by_pair.find(pair) is some(replacement)
+    and across.has(replacement.glyph)
+    and replacement.of(pair).size > 1
+}
+
+// Whether rewriting has to stop after `count` replacements, if a break comes before the last glyph.
+spec fn stops_after(
+  by_pair: PairTable<Replacement>,
+  across: Across,
+  word: [Glyph],
+  count: Int,
+) -> Bool {
+  rest = unread(by_pair, word, count)
+  rest.size < 2
+    or (rest.size == 2 and not may_cross(by_pair, across, Pair { left: rest[0], right: rest[1] }))
+}
+
+spec fn never_stops_before(
+  by_pair: PairTable<Replacement>,
+  across: Across,
+  word: [Glyph],
+  count: Int,
+) -> Bool {
+  every fewer: Count {
+    if 0 <= fewer.count < count { not stops_after(by_pair, across, word, fewer.count) }
+  }
+}
+
+pub spec fn first_stops_after(
+  by_pair: PairTable<Replacement>,
+  across: Across,
+  word: [Glyph],
+  count: Int,
+) -> Bool {
+  count >= 0
+    and stops_after(by_pair, across, word, count)
+    and never_stops_before(by_pair, across, word, count)
 }
 
 // Whether a word of just this pair is finished after `count` replacements.

@@ -7,7 +7,7 @@ import ./font { Font, Gap, spell }
 import ./names { Name }
 import ./pairs { Glyph, Pair }
 import ./patterns { Pattern }
-import ./replacements { Across, Replacements }
+import ./replacements { Across, Replacements, may_cross }
 import ./widths { Width }
 
 // A word's letters, split at its breaks.
@@ -65,7 +65,7 @@ pub fn sample(
     parts_in(result.word.chars.remaining(), letters, []) == shown
       and is_broken_as_listed(shown, typed, face, list.written)
       and result.placed == set(face, across, shown)
-      and if across.is_empty() {
+      and if across.is_empty() or shown.size == 1 {
         shapes_of(result.placed) == shown.flat_map(part => face.replacements.apply(part))
       }
   }
@@ -279,13 +279,20 @@ pub proof fn breaks_are_found(word: Str, pieces: [List<Char>], letters: Map<Char
 }
 
 pub fn set(face: Font, across: Across, parts: Parts) -> List<Placed> {
-  // If no shape is named, each part has just the shapes that it would have alone.
-  claim if across.is_empty() {
+  claim shapes_of(result) == shapes_in(face.replacements, across, parts)
+
+  // Each part has just the shapes that it would have alone, if there's no break, or if nothing but
+  // ligatures and unused glyphs is named.
+  claim if parts.size == 1 or nothing_crosses(face.replacements, across) {
     shapes_of(result) == parts.flat_map(letters => face.replacements.apply(letters))
   }
 
-  // Whatever the rules are, letters with a break between each two stay those letters.
-  claim if across.is_empty() and parts.all(letters => letters.size <= 1) {
+  // Whatever is named, there's a shape for each part that has a letter.
+  claim result.size >= parts.count(letters => not letters.is_empty())
+
+  // Whatever the rules are, letters with a break between each two stay those letters, unless a
+  // named shape may be made at a break.
+  claim if nothing_crosses(face.replacements, across) and parts.all(letters => letters.size <= 1) {
     shapes_of(result) == parts.flat_map(letters => letters)
   }
 
@@ -313,13 +320,47 @@ pub fn set(face: Font, across: Across, parts: Parts) -> List<Placed> {
 }
 
 fn shapes_for(rules: Replacements, across: Across, parts: Parts) -> List<Glyph> {
+  claim result == shapes_in(rules, across, parts)
+  claim if parts.size == 1 or nothing_crosses(rules, across) {
+    result == parts.flat_map(letters => rules.apply(letters))
+  }
+
+  claim if nothing_crosses(rules, across) and parts.all(letters => letters.size <= 1) {
+    result == parts.flat_map(letters => letters)
+  }
+
+  claim result.size >= parts.count(letters => not letters.is_empty())
+  claim terminates
+
   var shapes = List<Glyph>()
-  for part in parts { add_shapes(edit shapes, rules, across, part) }
+  for at, part in parts {
+    invariant shapes == shapes_in(rules, across, parts[..at])
+    invariant if parts.size == 1 or nothing_crosses(rules, across) {
+      shapes == parts[..at].flat_map(letters => rules.apply(letters))
+    }
+
+    invariant if nothing_crosses(rules, across) and parts.all(letters => letters.size <= 1) {
+      shapes == parts[..at].flat_map(letters => letters)
+    }
+
+    invariant shapes.size >= parts[..at].count(letters => not letters.is_empty())
+
+    add_shapes(edit shapes, rules, across, part)
+  }
+
   shapes
 }
 
 // Adds a part's shapes to those before its break. Its first letter meets the last of those first.
 fn add_shapes(edit shapes: List<Glyph>, rules: Replacements, across: Across, part: [Glyph]) {
+  claim shapes == followed_by(rules, across, old shapes, part)
+  claim if (old shapes).is_empty() or nothing_crosses(rules, across) {
+    shapes == old shapes + rules.apply(part)
+  }
+
+  claim shapes.size >= (old shapes).size + Int(not part.is_empty())
+  claim terminates
+
   if across.is_empty() or shapes.is_empty() or part.is_empty() {
     shapes.append(rules.apply(part))
     return
@@ -329,6 +370,42 @@ fn add_shapes(edit shapes: List<Glyph>, rules: Replacements, across: Across, par
   met = rules.apply_at_break(Pair { left, right: part[0] }, across)
   shapes.extend(met[..met.size - 1])
   shapes.append(rules.apply(met[met.size - 1..] + part[1..]))
+}
+
+// The shapes of a word, which is read from its first part to its last.
+spec fn shapes_in(rules: Replacements, across: Across, parts: [List<Glyph>]) -> [Glyph] {
+  last = parts.last() else return []
+  followed_by(rules, across, shapes_in(rules, across, parts[..parts.size - 1]), last)
+}
+
+// The shapes of a word that has `shapes` before its last break, and the letters of `part` after it.
+spec fn followed_by(
+  rules: Replacements,
+  across: Across,
+  shapes: [Glyph],
+  part: [Glyph],
+) -> [Glyph] {
+  first = part.first() else return shapes
+  reached = shapes.last() else return rules.apply(part)
+  pair = Pair { left: reached, right: first }
+  if not may_cross(rules.by_pair, across, pair) { return shapes + rules.apply(part) }
+
+  met = rules.apply_at_break(pair, across)
+  after_break = met.last() else return []  // `apply_at_break` claims that it has one.
+  shapes[..shapes.size - 1] + met[..met.size - 1] + rules.apply([after_break] + part[1..])
+}
+
+spec fn nothing_crosses(rules: Replacements, across: Across) -> Bool {
+  every pair: Pair { not may_cross(rules.by_pair, across, pair) }
+}
+
+// A word with no break is set the same, whatever is named.
+pub proof fn names_need_a_break(face: Font, across: Across, others: Across, parts: Parts) {
+  require parts.size == 1
+
+  claim if set(face, across, parts) returns _ and set(face, others, parts) returns _ {
+    set(face, across, parts) == set(face, others, parts)
+  }
 }
 
 fn gap_after(face: Font, shapes: [Glyph], at: Int) -> Gap {
