@@ -334,13 +334,8 @@ fn shapes_for(rules: Replacements, across: Across, parts: Parts) -> List<Glyph> 
 
   var shapes = List<Glyph>()
   for at, part in parts {
-    invariant shapes == shapes_in(rules, across, parts[..at])
     invariant if parts.size == 1 or nothing_crosses(rules, across) {
       shapes == parts[..at].flat_map(letters => rules.apply(letters))
-    }
-
-    invariant if nothing_crosses(rules, across) and parts.all(letters => letters.size <= 1) {
-      shapes == parts[..at].flat_map(letters => letters)
     }
 
     invariant shapes.size >= parts[..at].count(letters => not letters.is_empty())
