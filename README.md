@@ -36,10 +36,10 @@ Build it with `stet release -o out/ligc`. Then:
     $ out/ligc decompile press.lgm > edited.lig
 
 In a word, `|` marks a break, and `\|` and `\\` are the letters `|` and `\`. Put `--` before words
-that begin with a hyphen. The exit code is 1 if the rules, the metrics file, a list, a text or a word
-is refused, and 2 for a wrong command line or a file that can't be read or written. If another
-program laid a file out in a way that `compile` wouldn't, `decompile` prints its rules, says that
-they would compile to different bytes, and exits with 1.
+that begin with a hyphen. The exit code is 1 if the rules, the metrics file, a shape's name, a list,
+a text or a word is refused, and 2 for a wrong command line or a file that can't be read or written.
+If another program laid a file out in a way that `compile` wouldn't, `decompile` prints its rules,
+says that they would compile to different bytes, and exits with 1.
 
 ## Writing rules
 
@@ -87,6 +87,28 @@ Of the matches that have a `|` at some place, the pattern with the most alphabet
 decides it, and `break` wins a tie. A listed break acts like a typed one and is shown as one, and no
 `join` removes a break that you typed. A list's first mistake is reported with its line.
 
+## Using a shape at a break
+
+A break stops every replacement, unless you give `set` or `survey` the option `--across SHAPE`:
+
+    $ out/ligc compile examples/short.lig -o short.lgm > /dev/null
+    $ out/ligc set short.lgm --across f.short 'Auf|heft' 'Auf|lage' | grep =
+    Auf|heft: A u f.short h e f t = 3087
+    Auf|lage: A u f l a g e = 3246
+
+A replacement that makes a named shape, and keeps one letter or both, is then made at a break too,
+typed or listed. **One that keeps neither letter is a ligature, and never crosses a break,** so
+`--across fl` leaves `Auf|lage` as it is.
+
+The pair is the shape that reading has reached before the break, and the first letter after it,
+before that letter's own replacements. Reading resumes at the first glyph of the result, so another
+named shape may follow at the same break. A shape that's put between two kept letters goes before
+the break. Several bars in a row act as one, and a bar at either end of a word has no pair.
+
+Give the option once for each shape, in any order. SHAPE is spelled as in a source, and one that
+begins with a hyphen is joined on, as in `--across=-alt`. A name that the font lacks is refused, and
+a glyph that no replacement makes changes nothing.
+
 ## Surveying a manuscript
 
     $ out/ligc compile examples/face.lig -o face.lgm > /dev/null
@@ -112,24 +134,30 @@ separate words, so a word that has one is surveyed in pieces. Remove them first,
 
 ## What's proved, and what's only tested
 
-The proofs begin once a source has been read as glyphs and rules, a list as patterns and a manuscript
-as words. They stop before anything is printed, and don't rule out a panic or running out of memory.
+The proofs begin once a source has been read as glyphs and rules, a list as patterns, a manuscript
+as words and the names after `--across` as glyphs. They stop before anything is printed, and don't
+rule out a panic or running out of memory.
 
 Proved:
 - **Breaks.** A word is split at just the breaks that you typed and those that the list decides, in
   any font and with any escapes, so no `join` removes one of yours. It's shown with just those
-  breaks, and each part gets just the shapes that it would get alone.
+  breaks. Without `--across`, each part gets just the shapes that it would get alone.
+- **Named shapes.** At a break, the pair is replaced as usual, up to the first replacement across the
+  break that isn't named or that keeps neither letter. Each side is left with a shape of its own.
+  Naming only ligatures, or glyphs that nothing makes, changes no shape. A word with no break is set
+  the same whatever is named.
 - **Listed breaks.** A list breaks a place just if a matching `break` has a `|` there and no longer
   matching pattern does. The order of its patterns makes no difference, and nor do repeats. Which
   characters are alphabetic, and which differ only in case, is only tested.
 - **The survey.** It lists just the words whose letters the font has, with a replacement for two
-  neighbors. Each gets the first line that `set` makes for it with the same list.
+  neighbors. Each gets the first line that `set` makes for it with the same list and named shapes.
 - **Shapes.** Those are the shapes that come of making one replacement at a time, from left to
   right. Each has its width from the table, and its kern with the next shape.
 - **Loops.** Replacements are accepted just if every pair is finished within 1,000,000 of them, and
-  that check ends. Setting any word then ends too, whether the rules came from a source or a file.
-  In a loop that's found, each pair does lead to the next, and none would ever be finished. A
-  pair that's only said to take too long isn't in a loop, and would be finished in the end.
+  that check ends. Setting any word then ends too, with any named shapes, whether the rules came from
+  a source or a file. In a loop that's found, each pair does lead to the next, and none would ever be
+  finished. A pair that's only said to take too long isn't in a loop, and would be finished in the
+  end.
 - **Shared lists.** Looking up a pair gives just the replacement and the kern that were written for
   it, and none if there were none. Once a source has been read, it's only refused if a pair is
   written twice or isn't finished in time.
@@ -147,7 +175,8 @@ Only tested:
 - Reading a source, passing each command's steps from one to the next, and all that's printed:
   shapes, gaps, totals, the largest error, and a loop's steps and line numbers. The whole command is
   compared with a plain model ([src/model.tests](src/model.tests)), on generated sources whose rules
-  have groups of up to four of seven glyphs.
+  have groups of up to four of seven glyphs, with no shapes named, some and all.
+- Finding the glyph for each name after `--across`, and the order in which faults are reported.
 - Reading a list, finding a manuscript's words, and the survey's counts, order and missing letters.
   `set --breaks` and `survey` are compared with a second model
   ([src/list_model.tests](src/list_model.tests)), on generated lists of up to 12 short patterns.
