@@ -139,25 +139,27 @@ as words and the names after `--across` as glyphs. They stop before anything is 
 rule out a panic or running out of memory.
 
 Proved:
+- **Shapes.** A word with no break gets the shapes that come of making one replacement at a time,
+  from left to right. In any word, each shape has its width from the table, and its kern with the
+  next shape.
 - **Breaks.** A word is split at just the breaks that you typed and those that the list decides, in
   any font and with any escapes, so no `join` removes one of yours. It's shown with just those
   breaks. Without `--across`, each part gets just the shapes that it would get alone.
-- **Named shapes.** At a break, the pair is replaced as usual, up to the first replacement across the
-  break that isn't named or that keeps neither letter. Each side is left with a shape of its own.
-  Naming only ligatures, or glyphs that nothing makes, changes no shape. A word with no break is set
-  the same whatever is named.
-- **Listed breaks.** A list breaks a place just if a matching `break` has a `|` there and no longer
-  matching pattern does. The order of its patterns makes no difference, and nor do repeats. Which
-  characters are alphabetic, and which differ only in case, is only tested.
-- **The survey.** It lists just the words whose letters the font has, with a replacement for two
-  neighbors. Each gets the first line that `set` makes for it with the same list and named shapes.
-- **Shapes.** Those are the shapes that come of making one replacement at a time, from left to
-  right. Each has its width from the table, and its kern with the next shape.
-- **Loops.** Replacements are accepted just if every pair is finished within 1,000,000 of them, and
-  that check ends. Setting any word then ends too, with any named shapes, whether the rules came from
-  a source or a file. In a loop that's found, each pair does lead to the next, and none would ever be
-  finished. A pair that's only said to take too long isn't in a loop, and would be finished in the
-  end.
+- **Named shapes.** A replacement is made across a break just if `--across` names its shape and it
+  keeps at least one letter. The two sides never join into one shape. If no such replacement exists,
+  the names change nothing, and a word with no break is set the same whatever is named.
+- **Listed breaks.** A list breaks a word wherever a matching `break` has a `|`, unless the longest
+  patterns that match with a `|` there are all `join`s. It breaks it nowhere else. The order of its
+  patterns makes no difference, and nor do repeats. Which characters are alphabetic, and which
+  differ only in case, is only tested.
+- **The survey.** It lists a word just if the font has all of its letters, and a replacement for two
+  that are next to each other. Each gets the first line that `set` makes for it with the same list
+  and named shapes.
+- **Loops.** Replacements are accepted just if every pair is finished within the limit. (That the
+  limit is 1,000,000 replacements is only tested.) That check always ends, and so does setting any
+  word with accepted rules, from a source or a file, with any named shapes. A loop that's found is
+  real: each pair leads to the next, and none would ever be finished. A pair that's only said to
+  take too long would be finished in the end.
 - **Shared lists.** Looking up a pair gives just the replacement and the kern that were written for
   it, and none if there were none. Once a source has been read, it's only refused if a pair is
   written twice or isn't finished in time.
@@ -167,9 +169,10 @@ Proved:
   range, and one that has an entry to itself is exact.
 - **The file.** The bytes that `compile` saves are accepted, and read as the names, widths,
   replacements and kerns that were compiled. This assumes that a name's spelling reads back, which
-  is only tested, though on every letter that there is.
+  is only tested, though on every letter that there is. A file whose checksum doesn't match is never
+  accepted.
 - **Your files.** Only `compile` changes a file, and only after the rules have compiled and it has
-  seen that the file isn't their source. A file whose checksum doesn't match is never accepted.
+  seen that the file isn't their source.
 
 Only tested:
 - Reading a source, passing each command's steps from one to the next, and all that's printed:
