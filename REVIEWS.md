@@ -60,3 +60,69 @@ Each of these was seen. They could be meant, so they aren't counted as bugs.
   file, to a folder and to a full device.
 - A font of every Unicode character (2 s), a manuscript of 9 million words (0.4 s), and 4,000 glyphs
   in one group, each with rules of its own too, so that no list is shared (6 s, and 1.4 GB).
+
+## 2027-01-08, at 4347c67
+
+A second review of the same code, which looked where the first didn't. It found one more small bug.
+
+### Bug: widths go on being merged after the rest fit
+
+    width-table 4
+    glyph a 100
+    glyph b 200
+    glyph c 300
+    glyph d 400
+    glyph e 500
+    glyph f 501
+    glyph g 600
+
+- **Right answer:** `compile` makes the entries 150, 350, 500 and 600, so e and g are exact and f is
+  1 out. NOTES.md says "Merging starts at the narrowest, and stops once the rest fit", and once e
+  and f share the third entry, g fits in the fourth.
+- **What it did:** e, f and g all became 550, and it reported `7 different, in 3 of 4 table entries`.
+- **How often:** examples/press.lig with `width-table 7` uses 6 entries, and takes ffl from 833 to
+  777. Of 500 fonts with 60 random widths and a table of 16, 60 left one or two entries unused.
+- **Harm:** little. The largest error is still the least possible, and every change is reported, but
+  some letters get a wrong width while the table has room. If the note means that a run of close
+  widths is always merged whole, it should say so.
+
+### For the owner to decide
+
+Each of these was seen, and could be meant.
+
+1. **A loop can be shown without the rule that closes it.** Say that line 4 is
+   `replace f and i with gap keeping both`, which would end, and line 5 is
+   `replace f and gap with f`. The only step shown is
+   `line 4: "f i" becomes "f gap i", which leads to "f i" again`. That's true, but line 5 is never
+   named, and it may be the one to mend.
+2. **More can hide a word from the survey than README.md warns of.** `Auf-` at a line's end with
+   `lage` on the next line is two words, and neither is listed. So is `Auflage` with U+200B, U+200D
+   or U+2060 after its f, and those can't be seen either.
+3. **A table's bars are taken for breaks.** The Markdown row `|auf|los|` is surveyed as the one word
+   `auf|los`.
+4. **`compile` can fail after it has replaced the file.** With standard output closed or on a full
+   disk, it exits with 2, but the new file is in place, whole. A script can't take a failure to mean
+   that the old font is still there.
+5. **Two lists that are joined by `cat` are refused if the second has a byte order mark.** The
+   message is `expected break or join, but found "break"`, with the mark unseen inside the quotes.
+   Joining them is the only way to use two lists.
+
+### What was tried
+
+All of this was on the release build.
+
+- Every table size from 1 to 17 for examples/press.lig.
+- The limit's edge: a pair that takes 1,000,000 replacements is compiled and set, and one that takes
+  1,000,001 is refused.
+- Which characters are alphabetic, for all of Unicode 14, and which match in a pattern, for every
+  two of its 2,843 letters and marks that have case. Both agreed with Python, but for three more
+  matches that later versions of Unicode added, such as U+FB05 with U+FB06.
+- Two writers and a reader of one file at once, while a third writer was killed at random. All 1,000
+  reads got one whole font, and no stray file was left.
+- 9,000 sources, lists and texts that were altered, and some cut short. None caused a panic, and
+  each refusal had a line number and no results.
+- Named pipes, `decompile | compile | survey`, a dangling link, `..` after a linked folder, names of
+  255 bytes and names that aren't UTF-8, and options among the words.
+- A list of 500,000 whole words on a book of as many (4 s), one word of 4.5 million letters, one
+  with a million breaks and named shapes, 80,000 words in one `set`, and the round trip of 6,000
+  glyphs in 500 kerning classes (each command under 1 s).
