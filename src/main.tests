@@ -5,7 +5,7 @@ import server/scenarios {
 }
 import crc
 import shlex
-import ./list_model { Statements, Typing }
+import ./list_model { Statement, Statements, Typing }
 import ./model { Draft, Glyph, Glyphs, Group, Line, Word, spell }
 
 const press: Str = embed "../examples/press.lig"
@@ -766,7 +766,7 @@ type Typings = List<Typing> where it.size <= 4
 // Each test runs with no shape named, and with both of the font's.
 const namings: List<Text> = ["", "--across variant --across joined"]
 
-fn with_drawn_list(list: Statements, scene: fn()) {
+fn with_drawn_list(list: [Statement], scene: fn()) {
   scenarios.run(main, autostart: false, files: [("small.lig", list_model.rules)], () => {
     expect run_command("compile small.lig -o small.lgm").exit_code == 0
     write_file("drawn.brk", list.map(statement => statement.text()).join(""))
@@ -812,6 +812,43 @@ test "a drawn manuscript gives the model's survey, with the lines that set print
       })
 
       expect run_command("survey small.lgm drawn.txt {options}") == CommandResult { stdout }
+    }
+  })
+}
+
+// The files differ in ways that would spoil a list that was made by joining their bytes.
+data ListFile { list: Statements, has_byte_order_mark: Bool, has_last_line_end: Bool }
+type ListFiles = List<ListFile> where it.size <= 4
+
+test "drawn lists act as one list of all their patterns, in any order" (
+  files: ListFiles,
+  drawn: Typings,
+  last: Typing,
+) with scenarios {
+  set_time_limit(120s)
+  statements = files.flat_map(file => file.list)
+  words = (drawn + statements.map(statement => statement.letters()) + [last]).map(
+    word => list_model.typed(word.map(key => if key is :lacking { :accented } else { key }))
+  )
+  with_drawn_list(statements, () => {
+    var options = List<Text>()
+    for at, file in files {
+      lines = file.list.map(statement => statement.text()).join("")
+      mark = if file.has_byte_order_mark { "\u{feff}" } else { "" }
+      write_file(
+        "{at}.brk",
+        "{mark}{if file.has_last_line_end { lines } else { lines.trim_end() }}",
+      )
+      options.push("--breaks {at}.brk")
+    }
+
+    write_file("drawn.txt", words.join(" "))
+    for (command, operands) in [("set", shlex.join(words)), ("survey", "drawn.txt")] {
+      as_one = run_command("{command} small.lgm --breaks drawn.brk -- {operands}")
+      expect as_one.exit_code == 0
+      for order in [options, options.reversed(), options + options] {
+        expect run_command("{command} small.lgm {order.join(" ")} -- {operands}") == as_one
+      }
     }
   })
 }
