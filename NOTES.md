@@ -26,6 +26,7 @@
 8. The survey shows each word just as `set` sets it with the same list and the same `--across`.
 9. Without `--across`, no replacement is made at a break, and each part is set as it would be alone.
 10. A word with no break, typed or listed, is set the same with any `--across`.
+11. Several lists break a word just as one list of all their patterns would.
 
 ## Other rules
 - Kerns apply across a break (settled by the owner). A replacement that keeps a letter does so just
@@ -59,5 +60,5 @@
 - `survey` skips a word that has a lacking letter even if it wouldn't have been listed.
 - In a manuscript, any kind of line break separates words, but only LF counts for a line's number.
 - A SHAPE that couldn't be a glyph's name is refused like one that the font lacks, as it was typed.
-- The metrics file is read first, then the names after `--across` in the order given, then the list,
-  and then the words or the text. Only the first of them that's at fault is reported.
+- The metrics file is read first, then the names after `--across` and then the lists, each in the
+  order given, and then the words or the text. Only the first of them that's at fault is reported.

@@ -87,6 +87,9 @@ Of the matches that have a `|` at some place, the pattern with the most alphabet
 decides it, and `break` wins a tie. A listed break acts like a typed one and is shown as one, and no
 `join` removes a break that you typed. A list's first mistake is reported with its line.
 
+Give the option once for each list, as in `--breaks house.brk --breaks book.brk`. The lists act as
+one, in any order, so a `join` in one can overrule a shorter `break` in another.
+
 ## Using a shape at a break
 
 A break stops every replacement, unless you give `set` or `survey` the option `--across SHAPE`:
@@ -183,6 +186,7 @@ Only tested:
 - Reading a list, finding a manuscript's words, and the survey's counts, order and missing letters.
   `set --breaks` and `survey` are compared with a second model
   ([src/list_model.tests](src/list_model.tests)), on generated lists of up to 12 short patterns.
+- Several lists act as one list of all their patterns. That's tried on up to four generated lists.
 - A book of 500,000 different words is surveyed with 50,000 patterns, which takes about a second.
   That time grows with the number of `|` in all the matches.
 - A pair that's written twice is always refused, and glyphs with the same instructions share a list.

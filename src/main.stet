@@ -29,8 +29,8 @@ data Output {
 }
 
 data Breaking {
-  breaks: cli.File?,   // a list of patterns that say where to break words
-  across: List<Text>,  // make this shape at a break too, unless it joins two letters
+  breaks: List<cli.File>,  // a list of patterns that say where to break words; several act as one
+  across: List<Text>,      // make this shape at a break too, unless it joins two letters
 }
 
 type Words = List<Text> where it.size > 0
@@ -75,7 +75,7 @@ fn run(command: Command) {
     :set(metrics, words, breaking) => {
       face = decode(metrics, io.read(metrics.path()))
       across = find_shapes(face, breaking.across)
-      print(set_words(face, read_list(breaking), across, words))
+      print(set_words(face, read_lists(breaking.breaks), across, words))
     }
     :survey(metrics, text, breaking) => survey_file(metrics, text, breaking)
     :decompile(metrics) => decompile_file(metrics)
@@ -155,9 +155,10 @@ fn read_name(argument: Str) -> Name? {
   names.parse(try system.raw_name_bytes(argument).into_text())
 }
 
-fn read_list(breaking: Breaking) -> BreakList {
-  list = breaking.breaks else return BreakList([])
-  BreakList(patterns.parse(io.read(list.path()))) catch Mistake(e) { fail located(list, e) }
+fn read_lists(lists: [cli.File]) -> BreakList {
+  BreakList(lists.flat_map(list => {
+    patterns.parse(io.read(list.path())) catch Mistake(e) { fail located(list, e) }
+  }))
 }
 
 fn set_words(face: Font, list: BreakList, across: Across, words: [Text]) -> Text {
@@ -178,7 +179,7 @@ fn set_words(face: Font, list: BreakList, across: Across, words: [Text]) -> Text
 fn survey_file(metrics: cli.File, text: cli.File, breaking: Breaking) {
   face = decode(metrics, io.read(metrics.path()))
   across = find_shapes(face, breaking.across)
-  list = read_list(breaking)
+  list = read_lists(breaking.breaks)
   counts = survey.count_words(io.read(text.path())) catch Mistake(e) { fail located(text, e) }
   print(survey.of(face, list, across, counts).describe())
 }
