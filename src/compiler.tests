@@ -44,9 +44,46 @@ test "a loop is followed through a ligature that forms on the way" {
   message = """
     "a b" would be replaced forever:
       line 5: "a b" becomes "a c b", which leads to "d b"
+        on the way, line 6: "a c" becomes "d"
       line 7: "d b" becomes "a b", which leads to "a b" again
     """
   expect mistake_in(rules) == Mistake { line: 5, message }
+}
+
+// "a d" is replaced twice after the first step, and once more after the second.
+test "a pair that's replaced on the way is shown once, where it's first replaced" {
+  rules = """
+    glyph e 1
+    glyph f 1
+    replace a and b with c keeping both
+    replace a and c with d keeping both
+    replace a and d with e
+    replace e and c with d keeping left
+    replace e and d with a keeping right
+    replace e and b with f keeping both
+    replace e and f with a keeping left
+    replace e and a with f keeping right
+    replace f and a with e keeping left
+    replace f and e with d keeping both
+    replace f and d with a keeping right
+    replace e and e with a
+    """
+  message = """
+    "a b" would be replaced forever:
+      line 7: "a b" becomes "a c b", which leads to "e b"
+        on the way, line 8: "a c" becomes "a d c"
+        on the way, line 9: "a d" becomes "e"
+        on the way, line 10: "e c" becomes "e d"
+        on the way, line 11: "e d" becomes "a d"
+      line 12: "e b" becomes "e f b", which leads to "a b" again
+        on the way, line 13: "e f" becomes "e a"
+        on the way, line 14: "e a" becomes "f a"
+        on the way, line 15: "f a" becomes "f e"
+        on the way, line 16: "f e" becomes "f d e"
+        on the way, line 17: "f d" becomes "a d"
+        on the way, line 18: "e e" becomes "a"
+    """
+  expect mistake_in(rules) == Mistake { line: 7, message }
 }
 
 test "rules that run away aren't called a loop" {

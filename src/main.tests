@@ -128,6 +128,46 @@ test "a loop in a metrics file is shown too" with scenarios {
   })
 }
 
+test "a loop is shown with the rule that closes it" with scenarios {
+  rules = """
+    glyph f 333
+    glyph i 278
+    glyph gap 20
+    replace f and i with gap keeping both
+    replace f and gap with f
+    """
+  stderr = """
+    ligc: gap.lig:4: "f i" would be replaced forever:
+      line 4: "f i" becomes "f gap i", which leads to "f i" again
+        on the way, line 5: "f gap" becomes "f"
+
+    """
+  with_press(() => {
+    write_file("gap.lig", rules)
+    expect run_command("compile gap.lig -o gap.lgm") == CommandResult { exit_code: 1, stderr }
+  })
+}
+
+test "a loop in a metrics file is shown with the rule that closes it" with scenarios {
+  // f i becomes f g i, and f g becomes f.
+  var file = concat(["LIGM"])
+  file.extend([1, 3, 1, 'f', 1, 'g', 1, 'i', 1, 1, 9, 0, 0, 0])
+  file.extend([2, 2, 1, 0, 2, 7, 0, 0, 1, 1, 1, 0, 0, 0, 0])
+  file.put_be32(crc.crc32(0, file))
+  stderr = """
+    ligc: loop.lgm: "f i" would be replaced forever:
+      "f i" becomes "f g i", which leads to "f i" again
+        on the way, "f g" becomes "f"
+
+    """
+  with_press(() => {
+    write_file("loop.lgm", file)
+    for command in ["set loop.lgm f", "survey loop.lgm tiny.lig", "decompile loop.lgm"] {
+      expect run_command(command) == CommandResult { exit_code: 1, stderr }
+    }
+  })
+}
+
 table Refusal | arguments: Str                     | exit_code: u8 | message: Str {
   no_letter   | "set press.lgm fit fix"            | 1             | `fix: the font has no letter "x"`
   bad_escape  | `set press.lgm 'f\i'`              | 1             | `f\i: a \ has to be followed by | or \`
