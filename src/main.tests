@@ -951,31 +951,44 @@ fn expect_true_samples(draft: Draft, stored: Map<Text, Int>, named: [Glyph], wor
   expect unaligned(set.stdout) == words.flat_map(word => draft.sample(word, stored, named))
 }
 
-// Checks that a loop is real: each step is its line's rule, and setting its pair meets the next.
+// Returns the number of the line that replaces a pair, and how a loop shows that.
+fn shown_replacement(draft: Draft, pair: (Glyph, Glyph)) -> (Int, Text) {
+  (at, made) = draft.replacement(pair.0, pair.1) else panic("no rule for {pair}")
+  line = draft.line_number(at)
+  (line, "line {line}: \"{spell([pair.0, pair.1])}\" becomes \"{spell(made)}\"")
+}
+
+// Checks that a loop is real and whole: each step is its line's rule, setting its pair meets the
+// next, and each pair that's replaced between them is shown the first time.
 fn expect_real_loop(draft: Draft, stderr: Str) {
-  pairs = stderr.lines()[1..].map(step => {
+  pairs = stderr.lines().filter(line => line.starts_with("  line ")).map(step => {
     names = step.split('"').list()[1].words().list()
     (model.glyph_named(names[0]), model.glyph_named(names[1]))
   })
 
   expect pairs.size > 0 and Set.of(pairs).size == pairs.size
-  var expected = ""
-  for step, (left, right) in pairs {
+  var expected = "", named = Set.of(pairs)
+  for step, pair in pairs {
     next = pairs[(step + 1) % pairs.size]
-    expect draft.leads_to((left, right), next)
+    between = draft.replaced_between(pair, next) else panic("{pair} doesn't lead to {next}")
 
-    (at, made) = draft.replacement(left, right) else panic("no rule for step {step}")
-    line = draft.line_number(at)
-    pair = spell([left, right])
+    (line, shown) = shown_replacement(draft, pair)
     if step == 0 {
-      expected.add("ligc: drawn.lig:{line}: \"{pair}\" would be replaced forever:")
+      expected.add(
+        "ligc: drawn.lig:{line}: \"{spell([pair.0, pair.1])}\" would be replaced forever:"
+      )
     }
 
-    expected.add("\n  line {line}: \"{pair}\" becomes \"{spell(made)}\"")
-    expected.add(", which leads to \"{spell([next.0, next.1])}\"")
+    expected.add("\n  {shown}, which leads to \"{spell([next.0, next.1])}\"")
+    if next == pairs[0] { expected.add(" again") }
+    for other in between {
+      if named.add(other) {
+        expected.add("\n    on the way, {shown_replacement(draft, other).1}")
+      }
+    }
   }
 
-  expect stderr == "{expected} again\n"
+  expect stderr == "{expected}\n"
 }
 
 // Returns each message that could be shown if the last line repeats a pair.
@@ -1096,3 +1109,32 @@ test "a drawn loop is shown with its real steps and their lines" (
     expect accepted_draft(glyphs, planted).lines.size < planted.size
   })
 }
+
+// Nor does a drawn loop often replace anything on the way. Here each step of a planted ring first
+// makes a pair that the drawn lines replace, and the next step takes up whatever that leaves.
+test "a drawn loop is shown with all that's replaced on the way" (
+  glyphs: Glyphs,
+  lines: Lines,
+  ring: Group,
+) with scenarios {
+  set_time_limit(120s)
+  after: Glyph = :keyword
+  apart =
+    lines.filter(line => line is :replace(_, rights, _, _) and not rights.members().has(after))
+  scenarios.run(main, autostart: false, () => {
+    draft = accepted_draft(glyphs, apart)
+    var planted = copy draft.lines
+    members = ring.members()
+    for at, member in members {
+      new = Glyph.all.first_where(glyph => draft.replacement(member, glyph) is not none) else :f
+      last = draft.last_shape([member, new])
+      next = members[(at + 1) % members.size]
+      planted.push(:replace(group_of(member), group_of(after), new, :both))
+      planted.push(:replace(group_of(last), group_of(after), next, :right))
+    }
+
+    expect accepted_draft(glyphs, planted).lines.size < planted.size
+  })
+}
+
+fn group_of(glyph: Glyph) -> Group { Group { first: glyph, others: [] } }

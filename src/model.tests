@@ -143,16 +143,25 @@ pub fn Draft.ends(self, pair: (Glyph, Glyph)) -> Bool {
   shapes is not none
 }
 
-// Whether setting `pair` comes to replace `next`, some time after its own replacement.
-pub fn Draft.leads_to(self, pair: (Glyph, Glyph), next: (Glyph, Glyph)) -> Bool {
-  var count = 0, is_met = false
+pub fn Draft.last_shape(self, word: List<Glyph>) -> Glyph {
+  @rewrite(word, (_, _) => true)?.last() else panic("the word is empty")
+}
+
+// Returns the pairs that are replaced after `pair` and before `next`, with repeats, or none if
+// setting `pair` never comes to replace `next`.
+pub fn Draft.replaced_between(
+  self,
+  pair: (Glyph, Glyph),
+  next: (Glyph, Glyph),
+) -> List<(Glyph, Glyph)>? {
+  var replaced = List<(Glyph, Glyph)>(), is_met = false
   _ = @rewrite([pair.0, pair.1], (left, right) => {
-    is_met = count > 0 and (left, right) == next
-    count += 1
-    not is_met and count < many_replacements
+    is_met = replaced.size > 0 and (left, right) == next
+    replaced.push((left, right))
+    not is_met and replaced.size < many_replacements
   })
 
-  is_met
+  if is_met { copy replaced[1..replaced.size - 1] } else { none }
 }
 
 // What the typesetter types. A shape that isn't a letter can't be typed, and is left out.
