@@ -27,6 +27,7 @@
 9. Without `--across`, no replacement is made at a break, and each part is set as it would be alone.
 10. A word with no break, typed or listed, is set the same with any `--across`.
 11. Several lists break a word just as one list of all their patterns would.
+12. A shown loop names every replacement that's made in going round it.
 
 ## Other rules
 - Kerns apply across a break (settled by the owner). A replacement that keeps a letter does so just

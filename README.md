@@ -68,6 +68,13 @@ between the finished shapes. Rules that would never finish are rejected:
       line 4: "f i" becomes "f.alt i", which leads to "f.alt i"
       line 5: "f.alt i" becomes "f i", which leads to "f i" again
 
+Under each step come the pairs that are replaced before the next one, in the order that they're first
+replaced. Each is given only once in the whole message.
+
+    ligc: gap.lig:4: "f i" would be replaced forever:
+      line 4: "f i" becomes "f gap i", which leads to "f i" again
+        on the way, line 5: "f gap" becomes "f"
+
 ## Listing breaks
 
 `set` and `survey` take `--breaks LIST`. A list suits any font, and has the encoding, comments and

@@ -84,7 +84,7 @@ fn build<A: Key + Plain>(glyph_names: [Name], rules: [Located<A>], noun: Str) ->
 
 fn explain(written: Source, by_pair: PairTable<Replacement>, endless: Endless) -> Mistake {
   shown: List<Pair> = match endless {
-    :cycle(cycle) => cycle
+    :cycle(steps) => steps.flat_map(step => [step.pair] + step.on_the_way)
     :runaway(pair) => [pair]
   }
 
@@ -95,14 +95,18 @@ fn explain(written: Source, by_pair: PairTable<Replacement>, endless: Endless) -
 
 // Looks up just the wanted pairs, since rules with large groups have too many to keep.
 fn lines_of(written: Source, wanted: [Pair]) -> Map<Pair, Int> {
-  wanted_pairs = Set.of(wanted)
-  wanted_lefts = Set.of(wanted.map(pair => pair.left))
+  var wanted_after = Map<Glyph, Set<Glyph>>()
+  for pair in wanted { wanted_after.get_or_insert(pair.left, Set()).add(pair.right) }
+
   var lines = Map<Pair, Int>()
   for located in written.replacements {
-    for left in located.rule.lefts.filter(glyph => wanted_lefts.has(glyph)) {
-      for right in located.rule.rights {
-        pair = Pair { left, right }
-        if wanted_pairs.has(pair) { lines[pair] = located.line }
+    lefts = located.rule.lefts.filter(left => wanted_after.has(left))
+    if lefts.is_empty() { continue }
+    rights = Set.of(located.rule.rights)
+    for left in lefts {
+      // This only goes through the smaller set, and either may be large.
+      for right in rights.intersection(wanted_after[left]) {
+        lines[Pair { left, right }] = located.line
       }
     }
   }

@@ -4,7 +4,7 @@ import ./names { Name }
 import ./pairs { Glyph, Pair, PairTable }
 import ./replacements { Endless, Replacement }
 
-// `label` gives the text that goes before a pair's step of a loop.
+// `label` gives the text that goes before each of a loop's pairs.
 pub fn describe(
   endless: Endless,
   glyph_names: [Name],
@@ -16,18 +16,25 @@ pub fn describe(
       limit = replacements.max_steps.with_commas()
       "{quote(glyph_names, pair)} would take more than {limit} replacements to set"
     }
-    :cycle(cycle) => {
-      var message = "{quote(glyph_names, cycle[0])} would be replaced forever:"
-      for at, pair in cycle {
-        made = spell(glyph_names, made_from(by_pair, pair))
-        next = cycle[(at + 1) % cycle.size]
-        message.add("\n  {label(pair)}{quote(glyph_names, pair)} becomes \"{made}\"")
+    :cycle(steps) => {
+      var message = "{quote(glyph_names, steps[0].pair)} would be replaced forever:"
+      for at, step in steps {
+        next = steps[(at + 1) % steps.size].pair
+        message.add("\n  {label(step.pair)}{becomes(glyph_names, by_pair, step.pair)}")
         message.add(", which leads to {quote(glyph_names, next)}")
+        if at == steps.size - 1 { message.add(" again") }
+        for pair in step.on_the_way {
+          message.add("\n    on the way, {label(pair)}{becomes(glyph_names, by_pair, pair)}")
+        }
       }
 
-      message + " again"
+      message
     }
   }
+}
+
+fn becomes(glyph_names: [Name], by_pair: PairTable<Replacement>, pair: Pair) -> Text {
+  "{quote(glyph_names, pair)} becomes \"{spell(glyph_names, made_from(by_pair, pair))}\""
 }
 
 fn quote(glyph_names: [Name], pair: Pair) -> Text {

@@ -38,8 +38,12 @@ pub type Replacements { pub readonly by_pair: PairTable<Replacement>, known: Pro
 
 // Why replacements were rejected.
 pub type Endless =
-  | cycle(List<Pair>)  // Replacing each pair leads to the next, and the last leads to the first.
-  | runaway(Pair)      // This pair ends, but takes more than `max_steps` replacements.
+  | cycle(List<LoopStep>)  // Each step leads to the next, and the last leads to the first.
+  | runaway(Pair)          // This pair ends, but takes more than `max_steps` replacements.
+
+// `on_the_way` has the pairs that are replaced between this step and the next, in the order that
+// they're first replaced, less those that an earlier step has.
+pub data LoopStep { pair: Pair, on_the_way: List<Pair> }
 
 type Steps = Int where 0 <= it <= max_steps
 
@@ -134,7 +138,7 @@ fn settle(by_pair: PairTable<Replacement>, edit known: Outcomes, start: Pair) {
         // A pair that has been visited and isn't settled is still on the path.
         if depth_of.get(next) is some(depth) {
           proof loop_never_ends(by_pair, path[depth..])
-          fail Endless.cycle(path[depth..])
+          fail Endless.cycle(steps_of(by_pair, known, path[depth..]))
         }
 
         path.push(next)
@@ -173,6 +177,41 @@ fn outcome(by_pair: PairTable<Replacement>, known: Outcomes, pair: Pair) -> Outc
     Outcome { last: pair.right, steps: 0 }
   } else {
     known.get(slot(by_pair, pair))
+  }
+}
+
+// Goes round a loop. A pair that's met again makes nothing new, so the work grows with the pairs
+// that are named, and not with the replacements, of which each step may have a million.
+fn steps_of(by_pair: PairTable<Replacement>, known: Outcomes, cycle: [Pair]) -> List<LoopStep> {
+  var steps = List<LoopStep>(), named = Set.of(cycle)
+  for pair in cycle {
+    var on_the_way = List<Pair>(), pending = pairs_made(by_pair, known, pair).reversed()
+    while pending.pop() is some(met) {
+      if by_pair.find(met) is none or named.has(met) { continue }
+      named.add(met)
+      on_the_way.push(met)
+      pending.extend(pairs_made(by_pair, known, met).reversed())
+    }
+
+    steps.push(LoopStep { pair, on_the_way })
+  }
+
+  steps
+}
+
+// Returns the pairs that a pair's replacement leaves to be read, in order. If the first has no
+// outcome, reading never gets to a second.
+fn pairs_made(by_pair: PairTable<Replacement>, known: Outcomes, pair: Pair) -> List<Pair> {
+  replacement = by_pair.find(pair) else return []
+  first = Pair { left: pair.left, right: replacement.glyph }
+  match replacement.keep {
+    :neither => []
+    :left => [first]
+    :right => [Pair { left: replacement.glyph, right: pair.right }]
+    :both => {
+      inner = outcome(by_pair, known, first) else return [first]
+      [first, Pair { left: inner.last, right: pair.right }]
+    }
   }
 }
 
@@ -396,7 +435,10 @@ pub spec fn never_ends(by_pair: PairTable<Replacement>, pair: Pair) -> Bool {
 
 pub spec fn Endless.is_true_of(self, by_pair: PairTable<Replacement>) -> Bool {
   match self {
-    :cycle(cycle) => is_loop(by_pair, cycle) and every pair in cycle { never_ends(by_pair, pair) }
+    :cycle(steps) => {
+      cycle = steps.map(step => step.pair)
+      is_loop(by_pair, cycle) and every pair in cycle { never_ends(by_pair, pair) }
+    }
     :runaway(pair) => not ends_within(by_pair, pair, max_steps) and not never_ends(by_pair, pair)
   }
 }

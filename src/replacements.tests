@@ -58,7 +58,10 @@ test "a loop is shown without the rules that lead into it" {
     rule(0, 3, 1, :right),
     rule(1, 3, 2, :right),
     rule(2, 3, 1, :right),
-  ]) fails :cycle([Pair { left: 1, right: 3 }, Pair { left: 2, right: 3 }])
+  ]) fails :cycle([
+    LoopStep { pair: Pair { left: 1, right: 3 }, on_the_way: [] },
+    LoopStep { pair: Pair { left: 2, right: 3 }, on_the_way: [] },
+  ])
 }
 
 // The pair (0, n) settles as 1, after it has made and settled the pair (0, n - 1) twice.
@@ -113,12 +116,16 @@ fn rewrite(rules: [Rule<Replacement>], letters: [Glyph], limit: Int) -> (List<Gl
 
 fn expect_as_model(rules: List<Rule<Replacement>>, word: List<Glyph>) {
   replacements = checked(rules) catch Endless(endless) {
-    :cycle(shown) = endless else panic("so few glyphs can't run away")
+    :cycle(steps) = endless else panic("so few glyphs can't run away")
+    shown = steps.map(step => step.pair)
     expect Set.of(shown).size == shown.size and shown.size > 0
     for at, pair in shown {
       (_, replaced) = rewrite(rules, [pair.left, pair.right], endless_steps)
       expect replaced.size == endless_steps and replaced[1..].has(shown[(at + 1) % shown.size])
     }
+
+    (_, all_replaced) = rewrite(rules, [shown[0].left, shown[0].right], endless_steps)
+    expect steps.flat_map(step => [step.pair] + step.on_the_way) == Set.of(all_replaced).keys()
 
     return
   }

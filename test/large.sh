@@ -28,6 +28,24 @@ round_trip chain
 "$PROGRAM" set chain.lgm 'a|a' $(seq -f '--across=g%.0f' 0 19999) > sample
 grep -q '^a|a: g19999 a = ' sample
 
+# A loop goes through the whole chain 50,000 times on its way round. Each pair is shown once, without
+# making those five billion replacements.
+awk 'BEGIN {
+  print "glyph b 0\nreplace g99999 and a with b"
+  for (i = 0; i < 50000; i++) print "glyph r" i, "0\nglyph s" i, 0
+  for (i = 0; i < 50000; i++) {
+    print "replace a and r" i, "with a keeping both"
+    print "replace b and r" i, "with s" i, "keeping left"
+    print "replace b and s" i, "with a keeping right"
+    print "replace a and s" i, "with r" (i + 1) % 50000, "keeping left"
+  }
+}' | cat chain.lig - > round.lig
+code=0
+"$PROGRAM" compile round.lig -o loop.lgm 2> errors || code=$?
+test "$code" -eq 1
+test "$(grep -c ', which leads to ' errors)" -eq 200000
+test "$(grep -c '^    on the way, line ' errors)" -eq 100001
+
 # One more rule closes the chain into a loop, and each of its steps is shown.
 echo 'replace g99999 and a with g0 keeping right' >> chain.lig
 code=0
