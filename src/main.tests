@@ -49,6 +49,36 @@ test "compile reports the largest error, and each width that changed" with scena
   })
 }
 
+test "compile merges no more widths once the rest fit" with scenarios {
+  rules = """
+    width-table 4
+    glyph a 100
+    glyph b 200
+    glyph c 300
+    glyph d 400
+    glyph e 500
+    glyph f 501
+    glyph g 600
+    """
+  stdout = """
+    7 glyphs in 59 bytes
+    replacements: 0 pairs, as 0 instructions in 0 lists
+    kerns: 0 pairs, as 0 instructions in 0 lists
+    widths: 7 different, in 4 of 4 table entries
+    largest width error: 50 font units
+      a  100  ->  150
+      b  200  ->  150
+      c  300  ->  350
+      d  400  ->  350
+      f  501  ->  500
+
+    """
+  with_press(() => {
+    write_file("widths.lig", rules)
+    expect run_command("compile widths.lig -o widths.lgm") == CommandResult { stdout }
+  })
+}
+
 test "set prints each word's shapes and widths" with scenarios {
   stdout = """
     fl: fl = 556

@@ -21,6 +21,10 @@ test "the merging stops once the rest fit" {
   expect fitted([10, 12, 50, 52], 3) == [11, 11, 50, 52]
 }
 
+test "the merging stops partway through a run of close widths" {
+  expect fit([100, 200, 300, 400, 500, 501, 600], 4).entries == [150, 350, 500, 600]
+}
+
 test "the narrowest and the widest can share" {
   expect fit([0, max_width], 1).largest_error([0, max_width]) == 1 << 30
 }
