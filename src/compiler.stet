@@ -48,6 +48,12 @@ pub fn compile(written: Source) -> Compiled {
   // A width only changes by sharing an entry, and then to the middle of those that share it.
   claim if succeeds { result.font.widths.is_centered_on(written.widths) }
 
+  // No width is changed while one of the entries that were asked for is left unused.
+  claim if succeeds {
+    result.font.widths.capacity == (written.capacity else 256)
+      and (result.font.widths.is_exact_for(written.widths) or result.font.widths.is_full())
+  }
+
   // The table is no larger than was asked for, and no table of that size has a smaller error.
   claim if succeeds {
     result.font.widths.entries.size <= (written.capacity else 256)

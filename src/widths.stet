@@ -27,6 +27,7 @@ pub fn fit(wanted: [Width], capacity: Capacity) -> WidthTable {
   }
 
   claim result.is_centered_on(wanted)
+  claim result.is_exact_for(wanted) or result.is_full()
 
   var ascending = wanted.sorted()
   ascending.dedup()
@@ -97,6 +98,17 @@ pub spec fn WidthTable.is_centered_on(self, wanted: [Width]) -> Bool {
         @width(narrowest) == (low + high) / 2
       }
     }
+  }
+}
+
+pub spec fn WidthTable.is_exact_for(self, wanted: [Width]) -> Bool {
+  @entry_of.size == wanted.size and every glyph, width in wanted { @width(glyph) == width }
+}
+
+// Whether the table has all the entries that it may, and some glyph uses each.
+pub spec fn WidthTable.is_full(self) -> Bool {
+  @entries.size == @capacity and every entry, _ in @entries {
+    any used in @entry_of { used == entry }
   }
 }
 
