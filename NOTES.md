@@ -28,6 +28,7 @@
 10. A word with no break, typed or listed, is set the same with any `--across`.
 11. Several lists break a word just as one list of all their patterns would.
 12. A shown loop names every replacement that's made in going round it.
+13. No width is changed while a table entry is left unused.
 
 ## Other rules
 - Kerns apply across a break (settled by the owner). A replacement that keeps a letter does so just
@@ -49,7 +50,8 @@
 - A metrics file that has a loop is refused with the loop shown, by `decompile` as well as by `set`.
 - A width is from 0 to 2^31 - 1, and a kern from -2^31 to 2^31 - 1. Kerns are never rounded.
 - Widths that share an entry get the middle of their range, rounded down. Merging starts at the
-  narrowest, and stops once the rest fit. A width of 0 may be merged like any other.
+  narrowest, and stops once the rest fit, even partway through a run of close widths. A width
+  that's nearer to the next entry then shares that one. A width of 0 may be merged like any other.
 - Decompiling gives the widths that the file holds, and not the ones that were first written.
 - `keeping neither` means the same as no `keeping`.
 - Letters are matched by code point, so é and e with a combining accent are different.

@@ -176,7 +176,8 @@ Proved:
 - **Widths.** No compiled width is further from the one you wrote than the largest error, and unless
   that is 0, one is exactly that far. The table is within its size, and no table of that many
   whole-unit widths has a smaller largest error. Widths that share an entry get the middle of their
-  range, and one that has an entry to itself is exact.
+  range, and one that has an entry to itself is exact. No width is changed unless the table has all
+  the entries that you allowed it.
 - **The file.** The bytes that `compile` saves are accepted, and read as the names, widths,
   replacements and kerns that were compiled. This assumes that a name's spelling reads back, which
   is only tested, though on every letter that there is. A file whose checksum doesn't match is never
@@ -209,3 +210,4 @@ Only tested:
 Checked at run time:
 - A file's checksum, tables and loops, each time that it's read.
 - That a file is laid out as `compile` would do it, each time that it's decompiled.
+- That some glyph uses each entry of the width table, each time that one is compiled.

@@ -1,3 +1,4 @@
+import codec
 import crc
 import leb128
 import ./compiler
@@ -78,6 +79,15 @@ test "a decompiled file compiles to the same bytes" (
 
 test "an empty font comes back too" {
   expect decompile(metrics_file.decode(file_of(""))) == "width-table 256\n"
+}
+
+test "an older file comes back, though it has merged widths and a spare entry" {
+  hex = "4c49474d0107016101620163016401650166016704039601de02a6040000"
+    + "01010202020100000000000000000100000000000000003efd21ba"
+  file = codec.from_hex(hex) else panic("this isn't hex")
+  face = metrics_file.decode(file)
+  expect face.widths.capacity == 4 and face.widths.entries == [150, 350, 550]
+  expect comes_back(file, face) and file_of(decompile(face)) == file
 }
 
 // ## Files that another program wrote

@@ -966,7 +966,7 @@ fn expect_true_report(draft: Draft, printed: Str) -> Map<Text, Int> {
 
   different = Set.of(declared.map(glyph => glyph.1)).size
   used = Set.of(stored.values()).size
-  expect used <= draft.glyphs.entries
+  expect used == min(different, draft.glyphs.entries)
   expect lines[3]
     == "widths: {different} different, in {used} of {draft.glyphs.entries} table entries"
   stored

@@ -42,6 +42,12 @@ pub fn fit(wanted: [Width], capacity: Capacity) -> WidthTable {
 
   // A width may be nearer to the next run's entry than to its own, so the middles are found again.
   entries = List.filled_by(covering.size, entry => middle_of(wanted, entry_of, entry))
+  prove every entry in 0..entries.size {
+    any used in entry_of { used == entry }
+  } by {
+    prove entries[entry] == middle_of(wanted, entry_of, entry)
+  }
+
   WidthTable { capacity, entries, entry_of }
 }
 
@@ -107,7 +113,7 @@ pub spec fn WidthTable.is_exact_for(self, wanted: [Width]) -> Bool {
 
 // Whether the table has all the entries that it may, and some glyph uses each.
 pub spec fn WidthTable.is_full(self) -> Bool {
-  @entries.size == @capacity and every entry, _ in @entries {
+  @entries.size == @capacity and every entry in 0..@capacity {
     any used in @entry_of { used == entry }
   }
 }
@@ -144,12 +150,14 @@ fn least_tolerance(ascending: [Width], capacity: Capacity) -> Width {
 
 // Returns entries that have each width within `tolerance`, or none if too many are needed. Each
 // entry is the middle of the longest run of widths that it can serve. The merging stops as soon as
-// the remaining widths fit as they are.
+// the remaining widths fit as they are, even partway through a run.
 fn cover(ascending: [Width], capacity: Capacity, tolerance: Width) -> List<Width>? {
   proved require ascending.is_sorted()
 
   claim if result is some(found) {
-    found.size <= capacity and covers(found, ascending, tolerance)
+    found.size <= capacity
+      and covers(found, ascending, tolerance)
+      and (found == ascending or found.size == capacity)
   }
 
   claim if result is none {
@@ -167,9 +175,9 @@ fn cover(ascending: [Width], capacity: Capacity, tolerance: Width) -> List<Width
     // No two runs' first widths could share an entry, which is why no table can be smaller.
     invariant run_starts.size == entries.size and are_apart(run_starts, tolerance)
 
-    // That stays so because each run takes all the widths that it can reach.
+    // That stays so because each run takes all the widths that it can reach, until the rest fit.
     invariant 0 <= done <= ascending.size and every start in run_starts {
-      done == ascending.size or start + 2 * tolerance < ascending[done]
+      entries.size + ascending.size - done <= capacity or start + 2 * tolerance < ascending[done]
     }
 
     narrowest = ascending[done]
@@ -184,7 +192,9 @@ fn cover(ascending: [Width], capacity: Capacity, tolerance: Width) -> List<Width
       return none
     }
 
-    done = ascending.partition_point(width => width <= narrowest + 2 * tolerance)
+    reach = ascending.partition_point(width => width <= narrowest + 2 * tolerance)
+    later_entries = capacity - entries.size - 1
+    done = min(reach, ascending.size - later_entries)
     entries.push((narrowest + ascending[done - 1]) / 2)
   }
 

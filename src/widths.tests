@@ -46,6 +46,7 @@ test "every small set of widths uses all of its entries, which ascend" {
     wanted = List.filled_by(13, width => Width(width)).filter(width => ((chosen >> width) & 1) == 1)
     for capacity in 1..=5 {
       expect fit(wanted, capacity).entries == Set.of(fitted(wanted, capacity)).keys().sorted()
+      expect fit(wanted, capacity).entries.size == min(wanted.size, capacity)
     }
   }
 }
