@@ -98,6 +98,7 @@ test "rules that run away aren't called a loop" {
 
   message = `"a g18" would take more than 1,000,000 replacements to set`
   expect mistake_in(rules) == Mistake { line: 111, message }
+  expect mistake_in(rules + "kern a a and b by 1")?.line == 307
 }
 
 // ## Large groups

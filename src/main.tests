@@ -198,6 +198,40 @@ test "a loop in a metrics file is shown with the rule that closes it" with scena
   })
 }
 
+test "the earliest line that has a mistake is reported" with scenarios {
+  rules = """
+    glyph A 722
+    glyph T 611
+    glyph o 500
+    kern T and o by -80
+    kern T and o by -70
+    kern A and T by -60
+    kern A and T by -50
+    """
+  stderr = "ligc: twice.lig:5: \"T o\" already has a kern, on line 4\n"
+  with_press(() => {
+    for last in ["", "glyph x", "replace A A and T with o"] {
+      write_file("twice.lig", "{rules}\n{last}\n")
+      expect run_command("compile twice.lig -o twice.lgm") == CommandResult { exit_code: 1, stderr }
+    }
+  })
+}
+
+test "a loop isn't reported while a line has a mistake" with scenarios {
+  rules = """
+    glyph f 333
+    glyph i 278
+    replace f and i with f keeping right
+    kern f and i by 5
+    kern f and i by 6
+    """
+  stderr = "ligc: both.lig:5: \"f i\" already has a kern, on line 4\n"
+  with_press(() => {
+    write_file("both.lig", rules)
+    expect run_command("compile both.lig -o both.lgm") == CommandResult { exit_code: 1, stderr }
+  })
+}
+
 table Refusal | arguments: Str                     | exit_code: u8 | message: Str {
   no_letter   | "set press.lgm fit fix"            | 1             | `fix: the font has no letter "x"`
   bad_escape  | `set press.lgm 'f\i'`              | 1             | `f\i: a \ has to be followed by | or \`
