@@ -1202,3 +1202,55 @@ test "a drawn loop is shown with all that's replaced on the way" (
 }
 
 fn group_of(glyph: Glyph) -> Group { Group { first: glyph, others: [] } }
+
+// A line that's a mistake wherever it is, and how its message starts. A ? stands for a Latin-1
+// byte.
+table Fault    | line: Str                  | message: Str {
+  unreadable   | "glyph x"                  | "expected: glyph NAME WIDTH"
+  undeclared   | "kern f and x by 1"        | `the glyph "x" isn't declared`
+  redeclared   | "glyph f 1"                | `the glyph "f" was already declared`
+  second_table | "width-table 1"            | "the width table's size was already given"
+  line_break   | "// a\rb"                  | "a line has to end with LF or CR LF"
+  not_utf8     | "// ?"                     | "this line isn't UTF-8 text"
+  left_twice   | "kern é é and f by 1"      | `"é f" already has a kern`
+  right_twice  | "replace é and f f with f" | `"é f" already has a replacement`
+}
+
+// Compiles the draft with each fault in place of the line at its position.
+fn compile_with_faults(draft: Draft, faults: Map<Int, Fault>) -> CommandResult {
+  var lines = draft.text().lines().map(line => "{line}\n")
+  for at, fault in faults { lines[draft.line_number(at) - 1] = "{fault.line}\n" }
+  write_file("drawn.lig", lines.join("").bytes
+    .map(byte => if byte == '?' { u8(0xe9) } else { byte }))
+  run_command("compile drawn.lig -o drawn.lgm")
+}
+
+type Faults = List<(u8, Fault)> where it.size <= 3
+
+test "a drawn source's mistakes are reported from the top as they're mended, and then its loop" (
+  glyphs: Glyphs,
+  lines: Lines,
+  planted: Faults,
+) with scenarios {
+  set_time_limit(120s)
+  scenarios.run(main, autostart: false, () => {
+    var draft = Draft { glyphs, lines: lines + [:comment] }
+    var faults = Map.of(planted, ((at, fault)) => (Int(at) % draft.lines.size, fault))
+    for at in 0..draft.lines.size {
+      starts: List<Text> = if faults.get(at) is some(fault) {
+        ["ligc: drawn.lig:{draft.line_number(at)}: {fault.message}"]
+      } else {
+        conflict_messages(Draft { glyphs, lines: draft.lines[..at + 1] })
+      }
+
+      if starts.is_empty() { continue }
+      compiled = compile_with_faults(draft, faults)
+      expect compiled.exit_code == 1 and starts.any(start => compiled.stderr.starts_with(start))
+      draft.lines[at] = :comment
+      _ = faults.swap_remove(at)
+    }
+
+    mended = compile_draft(draft)
+    if mended.exit_code != 0 { expect_real_loop(draft, mended.stderr) }
+  })
+}
