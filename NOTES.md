@@ -43,8 +43,10 @@
 - `set` and `survey` accept a file that another program laid out.
 - A pair may have one replacement and one kern. A second of either is a mistake, even if it says the
   same thing or the first came from a group.
-- Only the first mistake or loop in a source is reported. A loop is rejected even if no word could
-  reach it.
+- Only a source's earliest line with a mistake is reported. A repeated pair is a mistake on the line
+  that first repeats it, and if that line repeats several, any one is named.
+- One loop, or a pair that takes too long, is reported only when no line has a mistake. A loop is
+  rejected even if no word could reach it.
 - Lines end with LF or CR LF. Any other line break in the middle of one, such as a lone CR or
   U+2028, is a mistake, even in a comment.
 - A metrics file that has a loop is refused with the loop shown, by `decompile` as well as by `set`.

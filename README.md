@@ -198,6 +198,7 @@ Only tested:
 - A book of 500,000 different words is surveyed with 50,000 patterns, which takes about a second.
   That time grows with the number of `|` in all the matches.
 - A pair that's written twice is always refused, and glyphs with the same instructions share a list.
+- The mistake that's reported is a source's earliest, and comes before any loop.
 - The bytes are the ones that FORMAT.md describes.
 - Decompiling a compiled file and compiling it again gives the same bytes. For a file that another
   program laid out, it gives a font that sets words the same, and `decompile` fails just if the

@@ -1,5 +1,5 @@
 // Turns a source into a font, and explains the rules that can't be part of one.
-import ./font { Font, spell }
+import ./font { Font, Gap, spell }
 import ./loops
 import ./metrics_file
 import ./names { Name }
@@ -9,6 +9,14 @@ import ./source { Located, Mistake, Source }
 import ./widths { Width }
 
 pub data Compiled { font: Font, largest_error: Int }
+
+// A line that can't be read is only reported if no line above it repeats a pair.
+pub fn read_source(file: [u8]) -> Source {
+  source.parse(file) catch unreadable {
+    _ = build_tables(unreadable.above)
+    fail unreadable.mistake
+  }
+}
 
 pub fn compile(written: Source) -> Compiled {
   // Each pair has just the replacement and the kern that were written for it.
@@ -67,9 +75,8 @@ pub fn compile(written: Source) -> Compiled {
     }
   }
 
-  by_pair = build(written.names, written.replacements, "replacement")
+  (by_pair, kerns) = build_tables(written)
   checked = replacements.check(by_pair) catch endless { fail explain(written, by_pair, endless) }
-  kerns = build(written.names, written.kerns, "kern")
   fitted = widths.fit(written.widths, written.capacity else widths.max_capacity)
   largest_error = fitted.largest_error(written.widths)
   Compiled {
@@ -79,6 +86,16 @@ pub fn compile(written: Source) -> Compiled {
 }
 
 spec fn rules_in<A: Plain>(lines: [Located<A>]) -> [Rule<A>] { lines.map(located => located.rule) }
+
+// Fails at the earliest line that repeats a pair, whether in a replacement or in a kern.
+fn build_tables(written: Source) -> (PairTable<Replacement>, PairTable<Gap>) {
+  by_pair = build(written.names, written.replacements, "replacement") catch repeat {
+    _ = build(written.names, written.kerns.filter(kern => kern.line < repeat.line), "kern")
+    fail repeat
+  }
+
+  (by_pair, build(written.names, written.kerns, "kern"))
+}
 
 fn build<A: Key + Plain>(glyph_names: [Name], rules: [Located<A>], noun: Str) -> PairTable<A> {
   pairs.build(glyph_names.size, rules.map(located => located.rule)) catch conflict {

@@ -5,11 +5,10 @@ import ./compiler
 import ./pairs { Glyph, Pair }
 import ./replacements { Keep }
 import ./setting
-import ./source
 import ./widths { Width }
 
 fn file_of(text: Str) -> List<u8> {
-  metrics_file.encode(compiler.compile(source.parse(text)).font)
+  metrics_file.encode(compiler.compile(compiler.read_source(text)).font)
 }
 
 test "shared lists come out as groups, and shared widths as they were stored" {

@@ -77,6 +77,7 @@ spec fn has_twice(items: [Size], item: Size) -> Bool {
 }
 
 // Glyphs that end up with the same instructions share a list, however their rules were written.
+// If there are conflicts, it fails with one whose second rule is the earliest.
 pub fn build<A: Key + Plain>(glyph_count: Size, rules: [Rule<A>]) -> PairTable<A> {
   claim if succeeds {
     result.list_of.size == glyph_count and result.has_just(rules)
@@ -108,13 +109,41 @@ pub fn build<A: Key + Plain>(glyph_count: Size, rules: [Rule<A>]) -> PairTable<A
 
     list = by_rules.get_or_insert_by(positions, () => {
       next = by_instructions.size
-      by_instructions.get_or_insert(instructions_from(rules, positions, left), next)
+      instructions = instructions_from(rules, positions, left) catch conflict {
+        fail earliest_conflict(rules, rules_of, conflict)
+      }
+
+      by_instructions.get_or_insert(instructions, next)
     })
 
     list_of.push(list)
   }
 
   PairTable { lists: by_instructions.keys(), list_of }
+}
+
+// A glyph's rules are read in order, so its first conflict is its earliest. But another glyph may
+// have one that's earlier than `found`.
+fn earliest_conflict<A: Key + Plain>(
+  rules: [Rule<A>],
+  rules_of: [List<Size>],
+  found: Conflict,
+) -> Conflict {
+  proved require found.is_in(rules)
+  proved require every left, positions in rules_of { are_rules_of(positions, rules, left) }
+
+  claim result.is_in(rules)
+
+  var earliest = found, tried = Set<List<Size>>()
+  for left, positions in rules_of {
+    invariant earliest.is_in(rules)
+
+    earlier = positions[..positions.partition_point(position => position < earliest.second)]
+    if not tried.add(earlier) { continue }
+    _ = instructions_from(rules, earlier, left) catch conflict { earliest = conflict }
+  }
+
+  earliest
 }
 
 // Returns, for each glyph, the positions of the rules that have it on their left.

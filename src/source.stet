@@ -34,6 +34,9 @@ pub data Located<A> { line: Int, rule: Rule<A> }
 // Something that the typesetter has to mend.
 pub data Mistake { line: Int, message: Text }
 
+// The first line that can't be read, and what the lines above it say.
+pub data Unreadable { mistake: Mistake, above: Source }
+
 type Reader { line: Int = 0, glyph_of: Map<Name, Glyph> = Map(), source: Source = Source {} }
 
 spec fn Reader.is_whole(self) -> Bool {
@@ -51,7 +54,9 @@ pub fn parse(file: [u8]) -> Source {
 
     reader.line = line
     reader.read_statement(words)
-  })
+  }) catch mistake {
+    fail Unreadable { mistake, above: reader.source }
+  }
 
   reader.source
 }

@@ -47,9 +47,13 @@ table Wrong    | line: Str                            | message: Str {
   huge_kern    | "kern f and f by -2147483649"        | "a kern is a whole number"
 }
 
+fn read_or_mistake(file: [u8]) -> Source {
+  parse(file) catch unreadable { fail unreadable.mistake }
+}
+
 test "a mistake is reported with its line" {
   wrong = each(Wrong.all)
-  _ = parse("glyph f 306\n\n{wrong.line}") catch mistake {
+  _ = read_or_mistake("glyph f 306\n\n{wrong.line}") catch mistake {
     expect mistake.line == 3 and mistake.message.starts_with(wrong.message)
     return
   }
@@ -58,19 +62,19 @@ test "a mistake is reported with its line" {
 }
 
 test "the table's size is only given once" {
-  expect parse("width-table 4\nwidth-table 4") fails Mistake { line: 2, .. }
+  expect read_or_mistake("width-table 4\nwidth-table 4") fails Mistake { line: 2, .. }
 }
 
 test "a letter saved as Latin-1 is reported with its line" {
   latin_1: List<u8> = [0xe9]
-  expect parse(concat(["glyph e 444\nglyph ", latin_1, " 444"])) fails Mistake {
+  expect read_or_mistake(concat(["glyph e 444\nglyph ", latin_1, " 444"])) fails Mistake {
     line: 2,
     message: "this line isn't UTF-8 text",
   }
 }
 
 test "a source whose lines end with CR isn't taken for one long comment" {
-  expect parse(sample.replace("\n", "\r")) fails Mistake {
+  expect read_or_mistake(sample.replace("\n", "\r")) fails Mistake {
     line: 1,
     message: "a line has to end with LF or CR LF, but found U+000D",
   }
