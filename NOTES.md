@@ -1,13 +1,7 @@
 # Notes
 
 ## Open questions
-- **Should `--across fl` join the f and the l of `Auf|lage`?** The ticket for `--across` says that a
-  replacement that makes a named shape is made at a break, but it doesn't lift rule 1, and its
-  reason is a variant of one letter. So rule 1 wins: a replacement that keeps neither letter still
-  stops at a break. The name is accepted, and serves for any replacement that keeps a letter.
-- **Is a shape that's put between two kept letters a ligature?** It's taken not to be, since each
-  letter keeps its own shape, so `--across arc` sets `c|t` as `c arc t`. The new shape goes before
-  the break: any replacement is made for `c arc`, and only a named one for `arc t`.
+None.
 
 ## Rules that must always hold
 1. No ligature forms across a break, typed or listed. Whatever `--across` names, the letters on its
@@ -33,9 +27,15 @@
 ## Other rules
 - Kerns apply across a break (settled by the owner). A replacement that keeps a letter does so just
   if `--across` names the shape that it makes.
+- `--across fl` never joins the letters of `Auf|lage` (settled by the owner). The name is accepted,
+  and serves for any replacement that keeps a letter.
+- A named shape between two kept letters is made at a break, and goes before it (settled by the
+  owner). So `--across arc` sets `c|t` as `c arc t`. Any replacement is then made for `c arc`, and
+  only a named one for `arc t`.
 - `Auf||lage` is one word of a manuscript, and is shown as typed. In a pattern, `||` is a mistake
   (both settled by the owner).
-- A soft hyphen or a zero-width non-joiner separates a manuscript's words (settled by the owner).
+- Every character that isn't alphabetic or `|` separates a manuscript's words, even one that can't be
+  seen or a hyphen at a line's end (settled by the owner).
 - A pair that takes more than 1,000,000 replacements is rejected, with a message of its own, even if
   it would end (settled by the owner).
 - The width table has at most 256 entries, and an instruction list has no limit on its length

@@ -138,9 +138,17 @@ have a replacement, even one that a break stops. Each line has a count, and the 
 prints. The commonest come first, with ties in code point order. A word with a letter that the font
 lacks is skipped, and `missing` names those letters. The totals count every occurrence.
 
-**Beware of soft hyphens (U+00AD) and zero-width non-joiners (U+200C).** They can't be seen, but they
-separate words, so a word that has one is surveyed in pieces. Remove them first, or change them to
-`|` where they mark a break.
+Beware of three things, of which the survey gives no sign:
+- **Every character that isn't alphabetic or `|` separates words.** A word that has one is surveyed
+  in pieces, and may go unlisted. So `Auf-` at a line's end, with `lage` on the next, is
+  two words. So is `Auflage` with an unseen character after its f, such as a soft hyphen (U+00AD), a
+  zero-width space (U+200B), non-joiner (U+200C) or joiner (U+200D), or a word joiner (U+2060). Put
+  such words together first, with a `|` where there's a break.
+- **A table's bars are taken for breaks.** The row `|auf|los|` is the one word `auf|los`, unless you
+  put spaces around its bars.
+- **A pattern with a combining accent doesn't match the precomposed letter,** here or in `set`. If
+  the ö of `break höf|lich` is o and U+0308, it doesn't break a `höflich` whose ö is U+00F6. Spell
+  your lists as your texts are spelled.
 
 ## What's proved, and what's only tested
 

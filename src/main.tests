@@ -487,6 +487,14 @@ test "set decides each place apart, and a break wins a tie" with scenarios {
   })
 }
 
+test "a pattern with a combining accent doesn't match the precomposed letter" with scenarios {
+  with_face(() => {
+    write_file("accent.brk", "break ho\u{308}f|lich\n")
+    sample = run_command("set face.lgm --breaks accent.brk höflich")
+    expect sample.stdout.starts_with("höflich: h ö fl i c h = 2778\n")
+  })
+}
+
 // ## Surveys
 
 const book: Str = embed "../examples/book.txt"

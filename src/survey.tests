@@ -26,6 +26,15 @@ test "a soft hyphen or a zero-width non-joiner separates words" {
   expect count_words("Auf\u{ad}lage Auf\u{200c}lage").keys() == ["Auf", "lage"]
 }
 
+test "so does a hyphen at a line's end, or another character that can't be seen" {
+  between = each("-\n", "\u{200b}", "\u{200d}", "\u{2060}")
+  expect surveyed("f{between}l") == ["words: 2, listed: 0, skipped: 0"]
+}
+
+test "a table's bars are taken for breaks, unless they have spaces around them" {
+  expect count_words("|auf|los|\n| auf | los |").keys() == ["auf|los", "auf", "los"]
+}
+
 test "a word is listed for any replacement, even one that a break stops, and not for a kern" {
   expect surveyed("f|l ll lf f")
     == ["1 f|l: f l = 11", "1 ll: l fl l = 120", "words: 4, listed: 2, skipped: 0"]
