@@ -68,8 +68,8 @@ between the finished shapes. Rules that would never finish are rejected:
       line 4: "f i" becomes "f.alt i", which leads to "f.alt i"
       line 5: "f.alt i" becomes "f i", which leads to "f i" again
 
-Under each step come the pairs that are replaced before the next one, in the order that they're first
-replaced. Each is given only once in the whole message.
+Under each step come the pairs that are replaced before the next one, in the order that they're
+first replaced. Each is given only once in the whole message.
 
     ligc: gap.lig:4: "f i" would be replaced forever:
       line 4: "f i" becomes "f gap i", which leads to "f i" again
@@ -176,8 +176,10 @@ Proved:
 - **Loops.** Replacements are accepted just if every pair is finished within the limit. (That the
   limit is 1,000,000 replacements is only tested.) That check always ends, and so does setting any
   word with accepted rules, from a source or a file, with any named shapes. A loop that's found is
-  real: each pair leads to the next, and none would ever be finished. A pair that's only said to
-  take too long would be finished in the end.
+  real: each pair leads to the next, and none would ever be finished. Every pair that's replaced in
+  going round it is among its steps or their pairs on the way. (That those pairs are all replaced,
+  and come once each and in the right place, is only tested.) A pair that's only said to take too
+  long would be finished in the end.
 - **Shared lists.** Looking up a pair gives just the replacement and the kern that were written for
   it, and none if there were none. Once a source has been read, it's only refused if a pair is
   written twice or isn't finished in time.

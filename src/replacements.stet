@@ -115,7 +115,7 @@ fn settle(by_pair: PairTable<Replacement>, edit known: Outcomes, start: Pair) {
   while path.last() is some(pair) {
     invariant are_consistent(by_pair, known)
     invariant known.has(slot(by_pair, start)) or path.first() == start
-    invariant is_chain(by_pair, path)
+    invariant is_chain(by_pair, path) and each_needs_next(by_pair, known, path)
     invariant every visited, depth in depth_of {
       known.has(slot(by_pair, visited)) or path.get(depth) == visited
     }
@@ -138,6 +138,7 @@ fn settle(by_pair: PairTable<Replacement>, edit known: Outcomes, start: Pair) {
         // A pair that has been visited and isn't settled is still on the path.
         if depth_of.get(next) is some(depth) {
           proof loop_never_ends(by_pair, path[depth..])
+          proof loop_is_stuck(by_pair, known, path[depth..])
           fail Endless.cycle(steps_of(by_pair, known, path[depth..]))
         }
 
@@ -183,10 +184,27 @@ fn outcome(by_pair: PairTable<Replacement>, known: Outcomes, pair: Pair) -> Outc
 // Goes round a loop. A pair that's met again makes nothing new, so the work grows with the pairs
 // that are named, and not with the replacements, of which each step may have a million.
 fn steps_of(by_pair: PairTable<Replacement>, known: Outcomes, cycle: [Pair]) -> List<LoopStep> {
+  proved require are_consistent(by_pair, known), is_stuck(by_pair, known, cycle)
+
+  claim result.map(step => step.pair) == cycle
+  claim names_all(by_pair, result)
+  claim terminates
+
   var steps = List<LoopStep>(), named = Set.of(cycle)
-  for pair in cycle {
+  for at, pair in cycle {
+    invariant steps.map(step => step.pair) == cycle[..at]
+    invariant every one in named { cycle.has(one) or is_named(steps, one) }
+    invariant is_explored(by_pair, known, cycle, at, named, [])
+
     var on_the_way = List<Pair>(), pending = pairs_made(by_pair, known, pair).reversed()
     while pending.pop() is some(met) {
+      invariant every one in named {
+        cycle.has(one) or is_named(steps, one) or on_the_way.has(one)
+      }
+
+      invariant is_explored(by_pair, known, cycle, at + 1, named, pending)
+      decreases ((1 << 56) - named.size, pending.size)
+
       if by_pair.find(met) is none or named.has(met) { continue }
       named.add(met)
       on_the_way.push(met)
@@ -196,6 +214,7 @@ fn steps_of(by_pair: PairTable<Replacement>, known: Outcomes, cycle: [Pair]) -> 
     steps.push(LoopStep { pair, on_the_way })
   }
 
+  proof all_are_named(by_pair, known, cycle, named, steps)
   steps
 }
 
@@ -433,11 +452,26 @@ pub spec fn never_ends(by_pair: PairTable<Replacement>, pair: Pair) -> Bool {
   every replaced: Count { not ends_within(by_pair, pair, replaced.count) }
 }
 
+// Whether the steps name every pair that's ever replaced, once one of them has been.
+pub spec fn names_all(by_pair: PairTable<Replacement>, steps: [LoopStep]) -> Bool {
+  every step in steps {
+    every later: Pair {
+      if leads_to(by_pair, step.pair, later) { is_named(steps, later) }
+    }
+  }
+}
+
+spec fn is_named(steps: [LoopStep], pair: Pair) -> Bool {
+  any step in steps { step.pair == pair or step.on_the_way.has(pair) }
+}
+
 pub spec fn Endless.is_true_of(self, by_pair: PairTable<Replacement>) -> Bool {
   match self {
     :cycle(steps) => {
       cycle = steps.map(step => step.pair)
-      is_loop(by_pair, cycle) and every pair in cycle { never_ends(by_pair, pair) }
+      is_loop(by_pair, cycle)
+        and names_all(by_pair, steps)
+        and every pair in cycle { never_ends(by_pair, pair) }
     }
     :runaway(pair) => not ends_within(by_pair, pair, max_steps) and not never_ends(by_pair, pair)
   }

@@ -222,3 +222,132 @@ proof fn loop_never_ends(by_pair: PairTable<Replacement>, cycle: [Pair]) {
     }
   }
 }
+
+// ## What a loop replaces on the way
+
+// Whether each pair of the search's path is waiting for the next, unless that one has been settled.
+spec fn each_needs_next(by_pair: PairTable<Replacement>, known: Outcomes, path: [Pair]) -> Bool {
+  every at in 1..path.size {
+    known.has(slot(by_pair, path[at])) or progress(by_pair, known, path[at - 1]) == :needs(path[at])
+  }
+}
+
+// Whether each of these pairs is waiting for one of them.
+spec fn is_stuck(by_pair: PairTable<Replacement>, known: Outcomes, cycle: [Pair]) -> Bool {
+  every pair in cycle {
+    progress(by_pair, known, pair) is :needs(next) and cycle.has(next)
+  }
+}
+
+proof fn endless_is_unknown(by_pair: PairTable<Replacement>, known: Outcomes, pair: Pair) {
+  require are_consistent(by_pair, known), never_ends(by_pair, pair)
+
+  claim not known.has(slot(by_pair, pair))
+
+  if outcome(by_pair, known, pair) is some(found) {
+    replaced = Count { count: found.steps }
+    outcome_is_real(by_pair, known, pair, found, [], replaced.count)
+    shows_end(by_pair, pair, replaced)
+  }
+}
+
+proof fn shows_end(by_pair: PairTable<Replacement>, pair: Pair, replaced: Count) {
+  require ends_within(by_pair, pair, replaced.count)
+
+  claim not never_ends(by_pair, pair)
+}
+
+proof fn loop_is_stuck(by_pair: PairTable<Replacement>, known: Outcomes, cycle: [Pair]) {
+  require are_consistent(by_pair, known), each_needs_next(by_pair, known, cycle)
+  require cycle.size > 0, progress(by_pair, known, cycle[cycle.size - 1]) == :needs(cycle[0])
+  require every pair in cycle { never_ends(by_pair, pair) }
+
+  claim is_stuck(by_pair, known, cycle)
+
+  prove every at in 0..cycle.size {
+    progress(by_pair, known, cycle[at]) is :needs(next) and cycle.has(next)
+  } by {
+    if at + 1 < cycle.size { endless_is_unknown(by_pair, known, cycle[at + 1]) }
+  }
+}
+
+spec fn ends_or_is_in(
+  by_pair: PairTable<Replacement>,
+  known: Outcomes,
+  cycle: [Pair],
+  pair: Pair,
+) -> Bool {
+  outcome(by_pair, known, pair) is not none or cycle.has(pair)
+}
+
+// Whether `named` has the loop, and each pair with a rule that a named pair makes, unless that's
+// still pending or its step hasn't been begun. Apart from the loop's own pairs, they all end.
+spec fn is_explored(
+  by_pair: PairTable<Replacement>,
+  known: Outcomes,
+  cycle: [Pair],
+  begun: Int,
+  named: Set<Pair>,
+  pending: [Pair],
+) -> Bool {
+  0 <= begun <= cycle.size
+    and (every pair in cycle { named.has(pair) })
+    and (every pair in pending { ends_or_is_in(by_pair, known, cycle, pair) })
+    and (every pair in named { ends_or_is_in(by_pair, known, cycle, pair) })
+    and every pair in named {
+      cycle[begun..].has(pair) or every made in pairs_made(by_pair, known, pair) {
+        by_pair.find(made) is none or named.has(made) or pending.has(made)
+      }
+    }
+}
+
+// Until a named pair is finished, the pair that's replaced next is a named one.
+proof fn stays_named(
+  by_pair: PairTable<Replacement>,
+  known: Outcomes,
+  cycle: [Pair],
+  named: Set<Pair>,
+  pair: Pair,
+  rest: [Glyph],
+  count: Int,
+) {
+  require are_consistent(by_pair, known), is_stuck(by_pair, known, cycle)
+  require is_explored(by_pair, known, cycle, cycle.size, named, []), named.has(pair)
+  require count >= 0, if outcome(by_pair, known, pair) is some(found) { count < found.steps }
+  decreases count
+
+  claim unread(by_pair, [pair.left, pair.right] + rest, count) is [left, right, ..]
+    and named.has(Pair { left, right })
+
+  if count > 0 and by_pair.find(pair) is some(replacement) {
+    made = pairs_made(by_pair, known, pair)
+    after = if replacement.keep is :both { [pair.right] + rest } else { rest }
+    if outcome(by_pair, known, made[0]) is some(inner) and inner.steps < count {
+      outcome_is_real(by_pair, known, made[0], inner, after, count - 1)
+      stays_named(by_pair, known, cycle, named, made[1], rest, count - 1 - inner.steps)
+    } else {
+      stays_named(by_pair, known, cycle, named, made[0], after, count - 1)
+    }
+  }
+}
+
+proof fn all_are_named(
+  by_pair: PairTable<Replacement>,
+  known: Outcomes,
+  cycle: [Pair],
+  named: Set<Pair>,
+  steps: [LoopStep],
+) {
+  require are_consistent(by_pair, known), is_stuck(by_pair, known, cycle)
+  require is_explored(by_pair, known, cycle, cycle.size, named, []),
+    steps.map(step => step.pair) == cycle
+  require every one in named { cycle.has(one) or is_named(steps, one) }
+
+  claim names_all(by_pair, steps)
+
+  prove every pair: Pair, later: Pair, replaced: Count {
+    if cycle.has(pair) and reaches(by_pair, pair, later, replaced.count) { named.has(later) }
+  } by {
+    stays_named(by_pair, known, cycle, named, pair, [], replaced.count)
+  }
+}
