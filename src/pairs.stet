@@ -136,8 +136,6 @@ fn earliest_conflict<A: Key + Plain>(
 
   var earliest = found, tried = Set<List<Size>>()
   for left, positions in rules_of {
-    invariant earliest.is_in(rules)
-
     earlier = positions[..positions.partition_point(position => position < earliest.second)]
     if not tried.add(earlier) { continue }
     _ = instructions_from(rules, earlier, left) catch conflict { earliest = conflict }

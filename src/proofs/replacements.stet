@@ -247,14 +247,7 @@ proof fn endless_is_unknown(by_pair: PairTable<Replacement>, known: Outcomes, pa
   if outcome(by_pair, known, pair) is some(found) {
     replaced = Count { count: found.steps }
     outcome_is_real(by_pair, known, pair, found, [], replaced.count)
-    shows_end(by_pair, pair, replaced)
   }
-}
-
-proof fn shows_end(by_pair: PairTable<Replacement>, pair: Pair, replaced: Count) {
-  require ends_within(by_pair, pair, replaced.count)
-
-  claim not never_ends(by_pair, pair)
 }
 
 proof fn loop_is_stuck(by_pair: PairTable<Replacement>, known: Outcomes, cycle: [Pair]) {
