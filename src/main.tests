@@ -9,25 +9,13 @@ import ./list_model { Statement, Statements, Typing }
 import ./model { Draft, Glyph, Glyphs, Group, Line, Word, spell }
 
 const press: Str = embed "../examples/press.lig"
-const looping = """
-  glyph f 333
-  glyph i 278
-  glyph f.alt 320
-  replace f and i with f.alt keeping right
-  replace f.alt and i with f keeping right
-  """
 
-// Runs `scene` on a machine where press.lig has been compiled into press.lgm.
-fn with_press(scene: fn()) {
-  scenarios.run(
-    main,
-    autostart: false,
-    files: [("press.lig", press), ("loop.lig", looping), ("tiny.lig", "glyph a 1")],
-    () => {
-      expect run_command("compile press.lig -o press.lgm").exit_code == 0
-      scene()
-    },
-  )
+// Runs `scene` on a machine where `rules` are in NAME.lig, and have been compiled into NAME.lgm.
+fn with_font(name: Str, rules: Str, scene: fn()) {
+  scenarios.run(main, autostart: false, files: [("{name}.lig", rules)], () => {
+    expect run_command("compile {name}.lig -o {name}.lgm").exit_code == 0
+    scene()
+  })
 }
 
 test "compile reports the largest error, and each width that changed" with scenarios {
@@ -43,8 +31,9 @@ test "compile reports the largest error, and each width that changed" with scena
       t  278  ->  279
 
     """
-  with_press(() => {
+  with_font("press", press, () => {
     expect run_command("compile press.lig -o other.lgm") == CommandResult { stdout }
+    write_file("tiny.lig", "glyph a 1")
     expect run_command("compile tiny.lig -o other.lgm").stdout.ends_with("error: 0 font units\n")
   })
 }
@@ -73,7 +62,7 @@ test "compile merges no more widths once the rest fit" with scenarios {
       f  501  ->  500
 
     """
-  with_press(() => {
+  with_font("press", press, () => {
     write_file("widths.lig", rules)
     expect run_command("compile widths.lig -o widths.lgm") == CommandResult { stdout }
   })
@@ -91,13 +80,13 @@ test "set prints each word's shapes and widths" with scenarios {
       l        279
 
     """
-  with_press(() => {
+  with_font("press", press, () => {
     expect run_command("set press.lgm fl 'f|l'") == CommandResult { stdout }
   })
 }
 
 test "decompile prints rules that compile to the same file" with scenarios {
-  with_press(() => {
+  with_font("press", press, () => {
     write_file("again.lig", run_command("decompile press.lgm").stdout)
     expect run_command("compile again.lig -o again.lgm").exit_code == 0
     expect read_file_bytes("again.lgm") == read_file_bytes("press.lgm")
@@ -111,7 +100,7 @@ test "decompile says so if a file wouldn't come back, and still prints its rules
   file.put_be32(crc.crc32(0, file))
   stdout = "width-table 3\n\nglyph a 100\nglyph b 50\n"
   stderr = "ligc: other.lgm: these rules set words as the file does, but would compile to different bytes\n"
-  with_press(() => {
+  with_font("press", press, () => {
     write_file("other.lgm", file)
     expect run_command("decompile other.lgm") == CommandResult { exit_code: 1, stdout, stderr }
 
@@ -125,13 +114,21 @@ test "decompile says so if a file wouldn't come back, and still prints its rules
 }
 
 test "a loop is shown, and the old file is kept" with scenarios {
+  rules = """
+    glyph f 333
+    glyph i 278
+    glyph f.alt 320
+    replace f and i with f.alt keeping right
+    replace f.alt and i with f keeping right
+    """
   stderr = """
     ligc: loop.lig:4: "f i" would be replaced forever:
       line 4: "f i" becomes "f.alt i", which leads to "f.alt i"
       line 5: "f.alt i" becomes "f i", which leads to "f i" again
 
     """
-  with_press(() => {
+  with_font("press", press, () => {
+    write_file("loop.lig", rules)
     before = read_file_bytes("press.lgm")
     expect run_command("compile loop.lig -o press.lgm") == CommandResult { exit_code: 1, stderr }
     expect read_file_bytes("press.lgm") == before
@@ -150,7 +147,7 @@ test "a loop in a metrics file is shown too" with scenarios {
       "g i" becomes "f i", which leads to "f i" again
 
     """
-  with_press(() => {
+  with_font("press", press, () => {
     write_file("loop.lgm", file)
     for command in ["set loop.lgm f", "decompile loop.lgm"] {
       expect run_command(command) == CommandResult { exit_code: 1, stderr }
@@ -172,7 +169,7 @@ test "a loop is shown with the rule that closes it" with scenarios {
         on the way, line 5: "f gap" becomes "f"
 
     """
-  with_press(() => {
+  with_font("press", press, () => {
     write_file("gap.lig", rules)
     expect run_command("compile gap.lig -o gap.lgm") == CommandResult { exit_code: 1, stderr }
   })
@@ -190,9 +187,9 @@ test "a loop in a metrics file is shown with the rule that closes it" with scena
         on the way, "f g" becomes "f"
 
     """
-  with_press(() => {
+  with_font("press", press, () => {
     write_file("loop.lgm", file)
-    for command in ["set loop.lgm f", "survey loop.lgm tiny.lig", "decompile loop.lgm"] {
+    for command in ["set loop.lgm f", "survey loop.lgm press.lig", "decompile loop.lgm"] {
       expect run_command(command) == CommandResult { exit_code: 1, stderr }
     }
   })
@@ -209,7 +206,7 @@ test "the earliest line that has a mistake is reported" with scenarios {
     kern A and T by -50
     """
   stderr = "ligc: twice.lig:5: \"T o\" already has a kern, on line 4\n"
-  with_press(() => {
+  with_font("press", press, () => {
     for last in ["", "glyph x", "replace A A and T with o"] {
       write_file("twice.lig", "{rules}\n{last}\n")
       expect run_command("compile twice.lig -o twice.lgm") == CommandResult { exit_code: 1, stderr }
@@ -226,7 +223,7 @@ test "a loop isn't reported while a line has a mistake" with scenarios {
     kern f and i by 6
     """
   stderr = "ligc: both.lig:5: \"f i\" already has a kern, on line 4\n"
-  with_press(() => {
+  with_font("press", press, () => {
     write_file("both.lig", rules)
     expect run_command("compile both.lig -o both.lgm") == CommandResult { exit_code: 1, stderr }
   })
@@ -246,7 +243,7 @@ table Refusal | arguments: Str                     | exit_code: u8 | message: St
 }
 
 test "each refusal has its message and exit code" with scenarios {
-  with_press(() => {
+  with_font("press", press, () => {
     write_file("bad.lig", "glyph a 1\nwidth-table")
     before = read_file_bytes("press.lgm")
     for refusal in Refusal.all {
@@ -260,39 +257,36 @@ test "each refusal has its message and exit code" with scenarios {
 }
 
 test "whatever fails, the metrics file is the old one or the new one" with scenarios {
-  with_press(() => check_all_or_nothing("compile tiny.lig -o press.lgm", reads: [
-    "decompile press.lgm",
-  ]))
+  with_font("press", press, () => {
+    write_file("tiny.lig", "glyph a 1")
+    check_all_or_nothing("compile tiny.lig -o press.lgm", reads: ["decompile press.lgm"])
+  })
 }
 
 test "a file can be read while it's being compiled" with scenarios {
-  with_press(() => check_concurrent("compile tiny.lig -o press.lgm", "decompile press.lgm"))
+  with_font("press", press, () => {
+    write_file("tiny.lig", "glyph a 1")
+    check_concurrent("compile tiny.lig -o press.lgm", "decompile press.lgm")
+  })
 }
 
 // ## Lists of breaks
 
 const face_rules: Str = embed "../examples/face.lig"
 const house: Str = embed "../examples/house.brk"
-const face_report = """
-  23 glyphs in 181 bytes
-  replacements: 5 pairs, as 5 instructions in 2 lists
-  kerns: 6 pairs, as 3 instructions in 1 list
-  widths: 11 different, in 11 of 256 table entries
-  largest width error: 0 font units
 
-  """
+test "compile counts the pairs, and the instructions and lists that they share" with scenarios {
+  stdout = """
+    23 glyphs in 181 bytes
+    replacements: 5 pairs, as 5 instructions in 2 lists
+    kerns: 6 pairs, as 3 instructions in 1 list
+    widths: 11 different, in 11 of 256 table entries
+    largest width error: 0 font units
 
-// Runs `scene` on a machine that has face.lgm and house.brk.
-fn with_face(scene: fn()) {
-  scenarios.run(
-    main,
-    autostart: false,
-    files: [("face.lig", face_rules), ("house.brk", house)],
-    () => {
-      expect run_command("compile face.lig -o face.lgm") == CommandResult { stdout: face_report }
-      scene()
-    },
-  )
+    """
+  with_font("face", face_rules, () => {
+    expect run_command("compile face.lig -o other.lgm") == CommandResult { stdout }
+  })
 }
 
 test "set breaks words where the list says, and no join removes a typed break" with scenarios {
@@ -358,7 +352,8 @@ test "set breaks words where the list says, and no join removes a typed break" w
       e        444
 
     """
-  with_face(() => {
+  with_font("face", face_rules, () => {
+    write_file("house.brk", house)
     expect run_command(
       "set face.lgm --breaks house.brk Auflage höflich Pflicht 'Pf|licht' stofflich 'Auf|lage'"
     ) == CommandResult { stdout }
@@ -440,7 +435,7 @@ test "set keeps an anchored pattern to its end of a word" with scenarios {
       e        444
 
     """
-  with_face(() => {
+  with_font("face", face_rules, () => {
     write_file("ends.brk", "break AUF|L at start\r\nbreak f|ful at end\r\nbreak of|f at both\r\n")
     expect run_command(
       "set face.lgm --breaks ends.brk Neu-Auflage 'Neu|auflage' 'Au|flage' shelfful. shelffuls off office"
@@ -477,7 +472,7 @@ test "set decides each place apart, and a break wins a tie" with scenarios {
       s        389
 
     """
-  with_face(() => {
+  with_font("face", face_rules, () => {
     write_file(
       "ties.brk",
       "join f|la\nbreak uf|l\nbreak f|f\nbreak f|f\njoin stof|flos\nbreak of|f|l\n",
@@ -488,7 +483,7 @@ test "set decides each place apart, and a break wins a tie" with scenarios {
 }
 
 test "a pattern with a combining accent doesn't match the precomposed letter" with scenarios {
-  with_face(() => {
+  with_font("face", face_rules, () => {
     write_file("accent.brk", "break ho\u{308}f|lich\n")
     sample = run_command("set face.lgm --breaks accent.brk höflich")
     expect sample.stdout.starts_with("höflich: h ö fl i c h = 2778\n")
@@ -511,7 +506,8 @@ test "survey counts words as they're shown, and names the lacking letters" with 
     missing: Z ß
 
     """
-  with_face(() => {
+  with_font("face", face_rules, () => {
+    write_file("house.brk", house)
     write_file("book.txt", book)
     expect run_command("survey face.lgm book.txt --breaks house.brk") == CommandResult { stdout }
   })
@@ -525,7 +521,7 @@ test "survey needs no list" with scenarios {
     words: 6, listed: 3, skipped: 0
 
     """
-  with_face(() => {
+  with_font("face", face_rules, () => {
     write_file("plain.txt", "the shelf|ful, the shelfful | the Auflage")
     expect run_command("survey face.lgm plain.txt") == CommandResult { stdout }
   })
@@ -533,7 +529,7 @@ test "survey needs no list" with scenarios {
 
 test "survey prints its totals even if there are no words" with scenarios {
   stdout = "words: 0, listed: 0, skipped: 0\n"
-  with_face(() => {
+  with_font("face", face_rules, () => {
     write_file("empty.txt", "1984 | ...\n")
     write_file("empty.brk", "")
     expect run_command("survey face.lgm empty.txt --breaks empty.brk") == CommandResult { stdout }
@@ -542,7 +538,7 @@ test "survey prints its totals even if there are no words" with scenarios {
 
 test "survey prints no results if the list has a mistake" with scenarios {
   stderr = "ligc: bad.brk:3: a pattern is letters with at least one |, each between two of them, but found \"auf|\"\n"
-  with_face(() => {
+  with_font("face", face_rules, () => {
     write_file("book.txt", book)
     write_file("bad.brk", "break f|lich\n// prefixes\nbreak auf|\njoin pflicht\n")
     expect run_command("survey face.lgm book.txt --breaks bad.brk")
@@ -553,7 +549,7 @@ test "survey prints no results if the list has a mistake" with scenarios {
 test "survey prints no results if the text isn't UTF-8" with scenarios {
   latin_1: List<u8> = [0xf6]
   stderr = "ligc: old.txt:3: this line isn't UTF-8 text\n"
-  with_face(() => {
+  with_font("face", face_rules, () => {
     write_file("old.txt", concat(["office\r\n\nh", latin_1, "flich\n", latin_1]))
     expect run_command("survey face.lgm old.txt") == CommandResult { exit_code: 1, stderr }
   })
@@ -561,15 +557,12 @@ test "survey prints no results if the text isn't UTF-8" with scenarios {
 
 // ## Several lists
 
-// Runs `scene` on a machine that has face.lgm, three sound lists and bad.brk.
-fn with_lists(scene: fn()) {
-  with_face(() => {
-    write_file("house.brk", "break auf|l")
-    write_file("book.brk", "\u{feff}break f|lich\n")
-    write_file("stems.brk", "join pf|licht\njoin uf|la\n")
-    write_file("bad.brk", "break f|lich\nbreak auf|\n")
-    scene()
-  })
+// Writes three sound lists, and bad.brk.
+fn write_lists() {
+  write_file("prefix.brk", "break auf|l")
+  write_file("book.brk", "\u{feff}break f|lich\n")
+  write_file("stems.brk", "join pf|licht\njoin uf|la\n")
+  write_file("bad.brk", "break f|lich\nbreak auf|\n")
 }
 
 test "set uses every list that it's given" with scenarios {
@@ -595,8 +588,9 @@ test "set uses every list that it's given" with scenarios {
       h        500
 
     """
-  with_lists(() => {
-    expect run_command("set face.lgm --breaks house.brk --breaks book.brk Auflage höflich")
+  with_font("face", face_rules, () => {
+    write_lists()
+    expect run_command("set face.lgm --breaks prefix.brk --breaks book.brk Auflage höflich")
       == CommandResult { stdout }
   })
 }
@@ -611,8 +605,9 @@ test "survey uses every list, and a join in one overrules a shorter break in ano
     missing: d n
 
     """
-  lists = "--breaks book.brk --breaks house.brk --breaks stems.brk --breaks book.brk"
-  with_lists(() => {
+  lists = "--breaks book.brk --breaks prefix.brk --breaks stems.brk --breaks book.brk"
+  with_font("face", face_rules, () => {
+    write_lists()
     write_file("book.txt", "Auflage, höflich; Pflicht und Auf|lage\n")
     expect run_command("survey face.lgm book.txt {lists}") == CommandResult { stdout }
   })
@@ -620,7 +615,8 @@ test "survey uses every list, and a join in one overrules a shorter break in ano
 
 test "only the first list that's at fault is reported, by its own name and line" with scenarios {
   mistake = "ligc: bad.brk:2: a pattern is letters with at least one |, each between two of them, but found \"auf|\"\n"
-  with_lists(() => {
+  with_font("face", face_rules, () => {
+    write_lists()
     for command in ["set face.lgm Auflage", "survey face.lgm absent.txt"] {
       expect run_command("{command} --breaks stems.brk --breaks bad.brk --breaks absent.brk")
         == CommandResult { exit_code: 1, stderr: mistake }
@@ -633,27 +629,20 @@ test "only the first list that's at fault is reported, by its own name and line"
 // ## Named shapes at a break
 
 const short_rules: Str = embed "../examples/short.lig"
-const short_report = """
-  23 glyphs in 228 bytes
-  replacements: 10 pairs, as 10 instructions in 6 lists
-  kerns: 4 pairs, as 4 instructions in 3 lists
-  widths: 14 different, in 14 of 256 table entries
-  largest width error: 0 font units
+const auf_list = "break auf|h at start\nbreak auf|l at start\n"
 
-  """
+test "compile counts the replacements that keep a letter too" with scenarios {
+  stdout = """
+    23 glyphs in 228 bytes
+    replacements: 10 pairs, as 10 instructions in 6 lists
+    kerns: 4 pairs, as 4 instructions in 3 lists
+    widths: 14 different, in 14 of 256 table entries
+    largest width error: 0 font units
 
-// Runs `scene` on a machine that has short.lgm and house.brk.
-fn with_short(scene: fn()) {
-  list = "break auf|h at start\nbreak auf|l at start\n"
-  scenarios.run(
-    main,
-    autostart: false,
-    files: [("short.lig", short_rules), ("house.brk", list)],
-    () => {
-      expect run_command("compile short.lig -o short.lgm") == CommandResult { stdout: short_report }
-      scene()
-    },
-  )
+    """
+  with_font("short", short_rules, () => {
+    expect run_command("compile short.lig -o other.lgm") == CommandResult { stdout }
+  })
 }
 
 test "set makes a named shape at a break, and no other" with scenarios {
@@ -711,7 +700,7 @@ test "set makes a named shape at a break, and no other" with scenarios {
       f        333
 
     """
-  with_short(() => {
+  with_font("short", short_rules, () => {
     expect run_command(
       "set short.lgm --across f.short 'Auf|heft' Aufheft 'Auf|lage' 'stoff|haft' 'f||j' '|hof|'"
     ) == CommandResult { stdout }
@@ -753,9 +742,10 @@ test "named shapes follow each other at a listed break, in any order and with re
       e        444
 
     """
-  with_short(() => {
+  with_font("short", short_rules, () => {
+    write_file("auf.brk", auf_list)
     expect run_command(
-      "set short.lgm --breaks house.brk --across h.plain --across f.short --across ff.short --across f.short Aufheft 'stoff|haft' Auflage"
+      "set short.lgm --breaks auf.brk --across h.plain --across f.short --across ff.short --across f.short Aufheft 'stoff|haft' Auflage"
     ) == CommandResult { stdout }
   })
 }
@@ -785,7 +775,7 @@ test "the shape after a break meets the rest of its part, and a letter may be na
       g        500
 
     """
-  with_short(() => {
+  with_font("short", short_rules, () => {
     expect run_command("set short.lgm --across u.low --across U+017F 'Q|ui' 'Qu|i' 'aus|flog'")
       == CommandResult { stdout }
   })
@@ -804,7 +794,7 @@ test "a name changes nothing if no replacement at the break makes it" with scena
       t        278
 
     """
-  with_short(() => {
+  with_font("short", short_rules, () => {
     expect run_command("set short.lgm --across h.plain --across g 'Auf|heft'")
       == CommandResult { stdout }
   })
@@ -820,9 +810,10 @@ test "survey lists the same words, with their named shapes" with scenarios {
     missing: Z
 
     """
-  with_short(() => {
+  with_font("short", short_rules, () => {
+    write_file("auf.brk", auf_list)
     write_file("book.txt", "Aufheft, Auf|heft; Auflage Auf||heft\nfit Zug hof-heft\n")
-    expect run_command("survey short.lgm book.txt --across f.short --breaks house.brk")
+    expect run_command("survey short.lgm book.txt --across f.short --breaks auf.brk")
       == CommandResult { stdout }
   })
 }
@@ -831,7 +822,7 @@ test "the first name that the font lacks is refused, after the file and before t
     with scenarios {
   stderr = "ligc: the font has no glyph \"f.narrow\"\n"
   options = "--breaks bad.brk --across f.short --across f.narrow --across f.wide"
-  with_short(() => {
+  with_font("short", short_rules, () => {
     write_file("bad.brk", "break auf|\n")
     for command in ["set short.lgm {options} 'Auf|heft'", "survey short.lgm gone {options}"] {
       expect run_command(command) == CommandResult { exit_code: 1, stderr }
@@ -844,7 +835,7 @@ test "the first name that the font lacks is refused, after the file and before t
 }
 
 test "a name is refused as it was typed, even if no glyph could have it" with scenarios {
-  with_short(() => {
+  with_font("short", short_rules, () => {
     for name in ["U+005A", "F.short", "and", "", "f.short h.plain", "f.short,h.plain", "U+D800"] {
       expect run_command("set short.lgm --across '{name}' a")
         == CommandResult { exit_code: 1, stderr: "ligc: the font has no glyph \"{name}\"\n" }
@@ -853,7 +844,7 @@ test "a name is refused as it was typed, even if no glyph could have it" with sc
 }
 
 test "only set and survey take a name, and the option needs one" with scenarios {
-  with_short(() => {
+  with_font("short", short_rules, () => {
     expect run_command("set short.lgm a --across").exit_code == 2
     expect run_command("compile short.lig -o other.lgm --across f.short").exit_code == 2
     expect run_command("decompile short.lgm --across f.short").exit_code == 2
@@ -861,12 +852,13 @@ test "only set and survey take a name, and the option needs one" with scenarios 
 }
 
 test "a ligature doesn't form across a break, even if it's named" with scenarios {
-  with_short(() => {
+  with_font("short", short_rules, () => {
+    write_file("auf.brk", auf_list)
     write_file("book.txt", "Auflage stof|fig fit")
     for command in ["set short.lgm Auflage 'stof|fig' fit", "survey short.lgm book.txt"] {
-      plain = run_command("{command} --breaks house.brk")
+      plain = run_command("{command} --breaks auf.brk")
       expect plain.stdout.contains("Auf|lage: A u f l a g e = 3246\n")
-      expect run_command("{command} --breaks house.brk --across fl --across ff") == plain
+      expect run_command("{command} --breaks auf.brk --across fl --across ff") == plain
     }
   })
 }
@@ -878,13 +870,7 @@ type Typings = List<Typing> where it.size <= 4
 // Each test runs with no shape named, and with both of the font's.
 const namings: List<Text> = ["", "--across variant --across joined"]
 
-fn with_drawn_list(list: [Statement], scene: fn()) {
-  scenarios.run(main, autostart: false, files: [("small.lig", list_model.rules)], () => {
-    expect run_command("compile small.lig -o small.lgm").exit_code == 0
-    write_file("drawn.brk", list.map(statement => statement.text()).join(""))
-    scene()
-  })
-}
+fn list_text(list: [Statement]) -> Text { list.map(statement => statement.text()).join("") }
 
 test "a drawn list gives what typing the model's breaks would" (
   list: Statements,
@@ -899,7 +885,8 @@ test "a drawn list gives what typing the model's breaks would" (
   )
   typed = words.map(word => list_model.typed(word))
   marked = words.map(word => list_model.shown(list, word))
-  with_drawn_list(list, () => {
+  with_font("small", list_model.rules, () => {
+    write_file("drawn.brk", list_text(list))
     for across in namings {
       by_hand = run_command("set small.lgm {across} -- {shlex.join(marked)}")
       expect by_hand.exit_code == 0
@@ -915,7 +902,8 @@ test "a drawn manuscript gives the model's survey, with the lines that set print
 ) with scenarios {
   set_time_limit(120s)
   text = (drawn + list.map(statement => statement.letters())).flat_map(run => run + [:hyphen])
-  with_drawn_list(list, () => {
+  with_font("small", list_model.rules, () => {
+    write_file("drawn.brk", list_text(list))
     write_file("drawn.txt", list_model.typed(text))
     for across in namings {
       options = "--breaks drawn.brk {across}"
@@ -942,10 +930,11 @@ test "drawn lists act as one list of all their patterns, in any order" (
   words = (drawn + statements.map(statement => statement.letters()) + [last]).map(
     word => list_model.typed(word.map(key => if key is :lacking { :accented } else { key }))
   )
-  with_drawn_list(statements, () => {
+  with_font("small", list_model.rules, () => {
+    write_file("drawn.brk", list_text(statements))
     var options = List<Text>()
     for at, file in files {
-      lines = file.list.map(statement => statement.text()).join("")
+      lines = list_text(file.list)
       mark = if file.has_byte_order_mark { "\u{feff}" } else { "" }
       write_file(
         "{at}.brk",
