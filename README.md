@@ -198,12 +198,12 @@ Proved:
 Only tested:
 - Reading a source, passing each command's steps from one to the next, and all that's printed:
   shapes, gaps, totals, the largest error, and a loop's steps and line numbers. The whole command is
-  compared with a plain model ([src/model.tests](src/model.tests)), on generated sources whose rules
+  compared with a plain model ([src/commands/model.tests](src/commands/model.tests)), on generated sources whose rules
   have groups of up to four of seven glyphs, with no shapes named, some and all.
 - Finding the glyph for each name after `--across`, and the order in which faults are reported.
 - Reading a list, finding a manuscript's words, and the survey's counts, order and missing letters.
   `set --breaks` and `survey` are compared with a second model
-  ([src/list_model.tests](src/list_model.tests)), on generated lists of up to 12 short patterns.
+  ([src/commands/list_model.tests](src/commands/list_model.tests)), on generated lists of up to 12 short patterns.
 - Several lists act as one list of all their patterns. That's tried on up to four generated lists.
 - A book of 500,000 different words is surveyed with 50,000 patterns, which takes about a second.
   That time grows with the number of `|` in all the matches.
