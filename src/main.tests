@@ -21,6 +21,7 @@ table Refusal | arguments: Str                     | exit_code: u8 | message: St
   bad_rule    | "compile bad.lig -o press.lgm"     | 1             | "bad.lig:2: expected: width-table ENTRIES"
   bad_list    | "set press.lgm a --breaks bad.lig" | 1             | `bad.lig:1: expected break or join, but found "glyph"`
   not_metrics | "decompile press.lig"              | 1             | "press.lig: this isn't a metrics file"
+  torn        | "decompile torn.lgm"               | 1             | "torn.lgm: this file is damaged: its checksum doesn't match"
   no_rules    | "compile gone -o press.lgm"        | 2             | "gone: no such file or folder"
   no_metrics  | "set gone a"                       | 2             | "gone: no such file or folder"
   no_list     | "set press.lgm a --breaks gone"    | 2             | "gone: no such file or folder"
@@ -31,6 +32,7 @@ table Refusal | arguments: Str                     | exit_code: u8 | message: St
 test "each refusal has its message and exit code" with scenarios {
   with_font("press", press, () => {
     write_file("bad.lig", "glyph a 1\nwidth-table")
+    write_file("torn.lgm", "LIGM\u{1}not the tables")
     before = read_file_bytes("press.lgm")
     for refusal in Refusal.all {
       expect run_command(refusal.arguments)
