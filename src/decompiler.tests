@@ -1,15 +1,11 @@
 import codec
-import crc
 import leb128
-import ./compiler
+import ./hand_made { Layout, with_checksum }
 import ./pairs { Glyph, Pair }
 import ./replacements { Keep }
 import ./setting
+import ./test_fonts { file_of }
 import ./widths { Width }
-
-fn file_of(text: Str) -> List<u8> {
-  metrics_file.encode(compiler.compile(compiler.read_source(text)).font)
-}
 
 test "shared lists come out as groups, and shared widths as they were stored" {
   text = """
@@ -91,12 +87,6 @@ test "an older file comes back, though it has merged widths and a spare entry" {
 
 // ## Files that another program wrote
 
-fn sealed(body: [u8]) -> List<u8> {
-  var file = concat(["LIGM\u{1}", body])
-  file.put_be32(crc.crc32(0, file))
-  file
-}
-
 // Checks that the rules of an accepted file give the same font, and the same bytes just if
 // `comes_back` says so.
 fn expect_faithful(file: [u8], face: Font) {
@@ -119,32 +109,29 @@ fn expect_faithful(file: [u8], face: Font) {
   }
 }
 
-// The parts of a file of the letters a and b, as `compile` would write them.
-data Body {
-  glyphs: List<u8> = [2, 1, 'a', 1, 'b'],
-  widths: List<u8> = [3, 2, 50, 100, 1, 0],
-  replacements: List<u8> = [2, 1, 1, 4, 0, 0, 1],
-  kerns: List<u8> = [2, 1, 0, 5, 1, 0, 7, 0, 1],
+// A file of the letters a and b, as `compile` would write it.
+const usual = Layout {
+  glyphs: [2, 1, 'a', 1, 'b'],
+  widths: [3, 2, 50, 100, 1, 0],
+  replacements: [2, 1, 1, 4, 0, 0, 1],
+  kerns: [2, 1, 0, 5, 1, 0, 7, 0, 1],
 }
 
-fn Body.bytes(self) -> List<u8> { @glyphs + @widths + @replacements + @kerns }
-
 test "a file that's laid out another way keeps its font, and isn't said to come back" {
-  usual = sealed(Body {}.bytes())
-  expect comes_back(usual, metrics_file.decode(usual))
+  expect comes_back(usual.file(), metrics_file.decode(usual.file()))
 
-  body = each(
-    Body { widths: [3, 3, 100, 50, 7, 0, 1] },     // out of order, and one unused
-    Body { widths: [3, 2, 100, 50, 0, 1] },        // out of order
-    Body { widths: [3, 3, 7, 50, 100, 2, 1] },     // unused
-    Body { widths: [3, 2, 50, 50, 0, 1] },         // repeated
-    Body { widths: [0x83, 0, 2, 50, 100, 1, 0] },  // padded
-    Body { glyphs: [2, 1, 'a', 6, 'U', '+', '0', '0', '6', '2'] },
-    Body { replacements: [2, 0, 1, 1, 4, 1, 0] },  // out of order
-    Body { replacements: [2, 0, 1, 0, 1, 0, 0] },  // unused, and would loop
-    Body { kerns: [2, 1, 0, 5, 1, 0, 5, 0, 1] },   // repeated
+  layout = each(
+    Layout { ..usual, widths: [3, 3, 100, 50, 7, 0, 1] },     // out of order, and one unused
+    Layout { ..usual, widths: [3, 2, 100, 50, 0, 1] },        // out of order
+    Layout { ..usual, widths: [3, 3, 7, 50, 100, 2, 1] },     // unused
+    Layout { ..usual, widths: [3, 2, 50, 50, 0, 1] },         // repeated
+    Layout { ..usual, widths: [0x83, 0, 2, 50, 100, 1, 0] },  // padded
+    Layout { ..usual, glyphs: [2, 1, 'a', 6, 'U', '+', '0', '0', '6', '2'] },
+    Layout { ..usual, replacements: [2, 0, 1, 1, 4, 1, 0] },  // out of order
+    Layout { ..usual, replacements: [2, 0, 1, 0, 1, 0, 0] },  // unused, and would loop
+    Layout { ..usual, kerns: [2, 1, 0, 5, 1, 0, 5, 0, 1] },   // repeated
   )
-  file = sealed(body.bytes())
+  file = layout.file()
   face = metrics_file.decode(file)
   expect not comes_back(file, face)
   expect_faithful(file, face)
@@ -152,11 +139,11 @@ test "a file that's laid out another way keeps its font, and isn't said to come 
 
 test "with any one byte changed and a new checksum, a file is refused or keeps its font" {
   set_time_limit(120s)
-  for at in 0..Body {}.bytes().size {
+  for at in usual.header.size..usual.contents().size {
     for byte in 0..256 {
-      var body = Body {}.bytes()
-      body[at] = u8(byte)
-      file = sealed(body)
+      var contents = usual.contents()
+      contents[at] = u8(byte)
+      file = with_checksum(contents)
       face = metrics_file.decode(file) catch _ { continue }
       expect_faithful(file, face)
     }
@@ -168,7 +155,8 @@ data DrawnTable<T> { first: T, others: List<T>, picks: [u8; 3] }
 type DrawnList<T> = [T?; 3]
 type ReplacementCode = Int where 0 <= it < 3 * 4
 
-fn put_lists<T: Plain>(edit out: List<u8>, drawn: DrawnTable<DrawnList<T>>, code_of: fn(T) -> u64) {
+fn lists_bytes<T: Plain>(drawn: DrawnTable<DrawnList<T>>, code_of: fn(T) -> u64) -> List<u8> {
+  var out = List<u8>()
   count = 1 + drawn.others.size
   leb128.put(edit out, u64(count))
   for at in 0..count {
@@ -182,6 +170,7 @@ fn put_lists<T: Plain>(edit out: List<u8>, drawn: DrawnTable<DrawnList<T>>, code
   }
 
   for pick in drawn.picks { leb128.put(edit out, u64(Int(pick) % count)) }
+  out
 }
 
 // Returns the loop that `compile` shows for these replacements, without its line numbers.
@@ -213,13 +202,16 @@ test "a file with any tables keeps its font, or has its loop shown" (
   replaced: DrawnTable<DrawnList<ReplacementCode>>,
   kerned: DrawnTable<DrawnList<i32>>,
 ) {
-  var body: List<u8> = [3, 1, 'a', 1, '/', 2, 'a', 'a', 5, 4]
-  for width in entries { leb128.put(edit body, u64(width)) }
-  for pick in entry_picks { body.push(pick % 4) }
-  put_lists(edit body, replaced, code => u64(code))
-  put_lists(edit body, kerned, gap => leb128.zigzag(gap))
+  var width_bytes: List<u8> = [5, 4]
+  for width in entries { leb128.put(edit width_bytes, u64(width)) }
+  for pick in entry_picks { width_bytes.push(pick % 4) }
+  file = Layout {
+    glyphs: [3, 1, 'a', 1, '/', 2, 'a', 'a'],
+    widths: width_bytes,
+    replacements: lists_bytes(replaced, code => u64(code)),
+    kerns: lists_bytes(kerned, gap => leb128.zigzag(gap)),
+  }.file()
 
-  file = sealed(body)
   face = metrics_file.decode(file) catch bad {
     expect bad is :endless(_) and loop_in_source(replaced) == "{bad}"
     return

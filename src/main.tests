@@ -1,8 +1,7 @@
 // How tests run the real main on a simulated machine, and the refusals of every command. The other
 // tests of the whole program are in commands/.
 import server/scenarios { CommandResult, read_file, read_file_bytes, run_command, write_file }
-
-const press: Str = embed "../examples/press.lig"
+import ./test_fonts { press }
 
 // Runs `scene` on a machine that has the command, and no files.
 pub fn with_ligc(scene: fn()) { scenarios.run(main, autostart: false, scene) }

@@ -1,28 +1,6 @@
-import ./compiler
+import ./hand_made { Layout, with_checksum }
 import ./setting
-import ./source
-
-const press: Str = embed "../examples/press.lig"
-
-fn file_of(text: Str) -> List<u8> { encode(compiler.compile(source.parse(text)).font) }
-
-fn with_checksum(take contents: List<u8>) -> List<u8> {
-  contents.put_be32(crc.crc32(0, contents))
-  contents
-}
-
-// The parts of a file of two glyphs, worked by hand from FORMAT.md.
-data Layout {
-  header: List<u8> = ['L', 'I', 'G', 'M', 1],
-  glyphs: List<u8> = [2, 1, 'f', 2, 'f', 'f'],
-  widths: List<u8> = [4, 2, 100, 0xac, 2, 0, 1],
-  replacements: List<u8> = [2, 1, 0, 6, 0, 0, 1],
-  kerns: List<u8> = [1, 2, 0, 5, 1, 5, 0, 0],
-}
-
-fn Layout.file(self) -> List<u8> {
-  with_checksum(@header + @glyphs + @widths + @replacements + @kerns)
-}
+import ./test_fonts { file_of, press }
 
 test "the format, worked by hand" {
   text = """

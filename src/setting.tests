@@ -1,10 +1,5 @@
-import ./compiler
 import ./patterns
-import ./source
-
-const press: Str = embed "../examples/press.lig"
-
-fn font_of(text: Str) -> Font { compiler.compile(source.parse(text)).font }
+import ./test_fonts { font_of, press }
 
 fn shapes(face: Font, word: Str, named: [Str] = []) -> Text {
   across = Set.of(named.map(name => Glyph(face.names.find(:shape(name)) else panic("no {name}"))))

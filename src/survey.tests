@@ -1,4 +1,4 @@
-import ./compiler
+import ./test_fonts { font_of }
 
 const rules = """
   glyph f 1
@@ -12,7 +12,7 @@ const rules = """
   """
 
 fn surveyed(text: Str, list: Str = "") -> List<Text> {
-  face = compiler.compile(source.parse(rules)).font
+  face = font_of(rules)
   printed = of(face, BreakList(patterns.parse(list)), Across(), count_words(text)).describe()
   printed.lines().map(line => "{line}")
 }

@@ -1,8 +1,8 @@
 // Worked cases of `--across`, which names the shapes that may be made at a break.
 import server/scenarios { CommandResult, run_command, write_file }
 import ../main { with_font }
+import ../test_fonts { short_rules }
 
-const short_rules: Str = embed "../../examples/short.lig"
 const auf_list = "break auf|h at start\nbreak auf|l at start\n"
 
 test "set makes a named shape at a break, and no other" with scenarios {

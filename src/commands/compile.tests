@@ -1,13 +1,10 @@
 // Worked cases of `compile` and `decompile`.
-import crc
 import server/scenarios {
   CommandResult, check_all_or_nothing, check_concurrent, read_file_bytes, run_command, write_file,
 }
+import ../hand_made { Layout }
 import ../main { with_font }
-
-const press: Str = embed "../../examples/press.lig"
-const face_rules: Str = embed "../../examples/face.lig"
-const short_rules: Str = embed "../../examples/short.lig"
+import ../test_fonts { face_rules, press, short_rules }
 
 test "compile reports the largest error, and each width that changed" with scenarios {
   stdout = """
@@ -110,14 +107,17 @@ test "decompile prints rules that compile to the same file" with scenarios {
 }
 
 test "decompile says so if a file wouldn't come back, and still prints its rules" with scenarios {
-  // The width entries are 100, 50 and 7, and the last is unused.
-  var file = concat(["LIGM"])
-  file.extend([1, 2, 1, 'a', 1, 'b', 3, 3, 100, 50, 7, 0, 1, 1, 0, 0, 0, 1, 0, 0, 0])
-  file.put_be32(crc.crc32(0, file))
+  layout = Layout {
+    glyphs: [2, 1, 'a', 1, 'b'],
+    widths: [3, 3, 100, 50, 7, 0, 1],  // The entries are 100, 50 and 7, and the last is unused.
+    replacements: [1, 0, 0, 0],
+    kerns: [1, 0, 0, 0],
+  }
+
   stdout = "width-table 3\n\nglyph a 100\nglyph b 50\n"
   stderr = "ligc: other.lgm: these rules set words as the file does, but would compile to different bytes\n"
   with_font("press", press, () => {
-    write_file("other.lgm", file)
+    write_file("other.lgm", layout.file())
     expect run_command("decompile other.lgm") == CommandResult { exit_code: 1, stdout, stderr }
 
     write_file("again.lig", stdout)

@@ -1,9 +1,8 @@
 // Worked cases of loops, and of sources with several mistakes.
-import crc
 import server/scenarios { CommandResult, read_file_bytes, run_command, write_file }
+import ../hand_made { Layout }
 import ../main { with_font }
-
-const press: Str = embed "../../examples/press.lig"
+import ../test_fonts { press }
 
 test "a loop is shown, and the old file is kept" with scenarios {
   rules = """
@@ -27,12 +26,19 @@ test "a loop is shown, and the old file is kept" with scenarios {
   })
 }
 
+// Returns a file of the letters f, g and i, which have these replacements, one width and no kerns.
+fn file_with(replacements: List<u8>) -> List<u8> {
+  Layout {
+    glyphs: [3, 1, 'f', 1, 'g', 1, 'i'],
+    widths: [1, 1, 9, 0, 0, 0],
+    replacements,
+    kerns: [1, 0, 0, 0, 0],
+  }.file()
+}
+
 test "a loop in a metrics file is shown too" with scenarios {
   // f i becomes g i, and g i becomes f i.
-  var file = concat(["LIGM"])
-  file.extend([1, 3, 1, 'f', 1, 'g', 1, 'i', 1, 1, 9, 0, 0, 0])
-  file.extend([3, 1, 2, 6, 1, 2, 2, 0, 0, 1, 2, 1, 0, 0, 0, 0])
-  file.put_be32(crc.crc32(0, file))
+  file = file_with([3, 1, 2, 6, 1, 2, 2, 0, 0, 1, 2])
   stderr = """
     ligc: loop.lgm: "f i" would be replaced forever:
       "f i" becomes "g i", which leads to "g i"
@@ -69,10 +75,7 @@ test "a loop is shown with the rule that closes it" with scenarios {
 
 test "a loop in a metrics file is shown with the rule that closes it" with scenarios {
   // f i becomes f g i, and f g becomes f.
-  var file = concat(["LIGM"])
-  file.extend([1, 3, 1, 'f', 1, 'g', 1, 'i', 1, 1, 9, 0, 0, 0])
-  file.extend([2, 2, 1, 0, 2, 7, 0, 0, 1, 1, 1, 0, 0, 0, 0])
-  file.put_be32(crc.crc32(0, file))
+  file = file_with([2, 2, 1, 0, 2, 7, 0, 0, 1, 1])
   stderr = """
     ligc: loop.lgm: "f i" would be replaced forever:
       "f i" becomes "f g i", which leads to "f i" again

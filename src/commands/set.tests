@@ -1,9 +1,8 @@
 // Worked cases of `set`, with typed breaks and with one list.
 import server/scenarios { CommandResult, run_command, write_file }
 import ../main { with_font }
+import ../test_fonts { face_rules, press }
 
-const press: Str = embed "../../examples/press.lig"
-const face_rules: Str = embed "../../examples/face.lig"
 const house: Str = embed "../../examples/house.brk"
 
 test "set prints each word's shapes and widths" with scenarios {

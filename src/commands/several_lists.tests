@@ -1,8 +1,7 @@
 // Worked cases of `--breaks` given more than once.
 import server/scenarios { CommandResult, run_command, write_file }
 import ../main { with_font }
-
-const face_rules: Str = embed "../../examples/face.lig"
+import ../test_fonts { face_rules }
 
 // Writes three sound lists, and bad.brk.
 fn write_lists() {

@@ -1,8 +1,8 @@
 // Worked cases of `survey`.
 import server/scenarios { CommandResult, run_command, write_file }
 import ../main { with_font }
+import ../test_fonts { face_rules }
 
-const face_rules: Str = embed "../../examples/face.lig"
 const house: Str = embed "../../examples/house.brk"
 const book: Str = embed "../../examples/book.txt"
 
