@@ -1,6 +1,7 @@
 // Decides where a list of patterns breaks a word.
 import unicode
-import ./patterns { Anchor, Pattern, is_alphabetic }
+import ./characters { is_alphabetic }
+import ./patterns { Anchor, Pattern }
 import ./trie { Node, Trie }
 
 // The patterns in a trie of their folded letters, so that a word only meets those that it has in

@@ -5,7 +5,8 @@ import ./metrics_file
 import ./names { Name }
 import ./pairs { Glyph, Pair, PairTable, Rule }
 import ./replacements { Endless, Replacement }
-import ./source { Located, Mistake, Source }
+import ./source { Located, Source }
+import ./text_file { Mistake }
 import ./widths { Width }
 
 pub data Compiled { font: Font, largest_error: Int }

@@ -12,8 +12,8 @@ import ./patterns
 import ./report
 import ./replacements { Across }
 import ./setting
-import ./source { Mistake }
 import ./survey
+import ./text_file { Mistake }
 
 // Compiles letter widths, ligatures and spacing rules into a binary metrics file.
 type Command =

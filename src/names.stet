@@ -1,5 +1,6 @@
 // The names of glyphs, and how they're spelled in a source, in a file and in a sample.
 import unicode
+import ./characters { is_visible_alone }
 
 pub type Name =
   | letter(Char)  // A word can have this character in it.
@@ -31,11 +32,6 @@ pub Name is Shown {
       :shape(word) => word
     }
   }
-}
-
-fn is_visible_alone(c: Char) -> Bool {
-  is_mark = unicode.category(c) is :nonspacing_mark | :spacing_mark | :enclosing_mark
-  unicode.is_printable(c) and not (c.is_space() or is_mark or unicode.is_default_ignorable(c))
 }
 
 // Whether the name's spelling is read as that name. names.tests tries this on every letter.

@@ -1,6 +1,6 @@
 // Reads a list of breaks. README.md describes it.
-import unicode
-import ./source { Mistake }
+import ./characters { is_alphabetic }
+import ./text_file { Mistake }
 
 // The sides of a match that can't have an alphabetic character next to them.
 pub table Anchor | at_start: Bool | at_end: Bool {
@@ -14,14 +14,9 @@ pub table Anchor | at_start: Bool | at_end: Bool {
 pub data Pattern { is_break: Bool, letters: List<Char>, bars: List<Size>, anchor: Anchor }
   where every bar in bars { 0 < bar < letters.size }
 
-// Whether `c` is in Unicode's category L or M.
-pub fn is_alphabetic(c: Char) -> Bool {
-  unicode.is_letter(c) or unicode.category(c) is :nonspacing_mark | :spacing_mark | :enclosing_mark
-}
-
 pub fn parse(file: [u8]) -> List<Pattern> {
   var list = List<Pattern>()
-  source.each_statement(file, (line, words) => list.push(read_statement(line, words)))
+  text_file.each_statement(file, (line, words) => list.push(read_statement(line, words)))
   list
 }
 

@@ -20,14 +20,6 @@ test "a byte-order mark, CR LF and tabs make no difference" {
   expect parse("\u{feff}" + sample.replace("\n", "\r\n").replace(" ", "\t")) == parse(sample)
 }
 
-test "just the letters and the marks are alphabetic" {
-  set_time_limit(120s)
-  for code in 0..=0x10ffff {
-    c = Char.of(u32(code)) else continue
-    expect is_alphabetic(c) == (unicode.category(c).label[0] is 'L' | 'M')
-  }
-}
-
 table Wrong    | line: Str                   | message: Str {
   keyword      | "Break f|l"                 | "expected break or join, but found \"Break\""
   no_pattern   | "join"                      | "expected: join PATTERN [at start|end|both]"

@@ -1,9 +1,9 @@
 // Reads the text that a typesetter writes. README.md describes it.
-import unicode
 import ./font { Gap }
 import ./names { Name }
 import ./pairs { Glyph, Rule }
 import ./replacements { Keep, Replacement }
+import ./text_file { Mistake }
 import ./widths { Capacity, Width }
 
 pub data Source {
@@ -31,9 +31,6 @@ spec fn Located.is_within<A>(self, glyph_count: Int) -> Bool {
 
 pub data Located<A> { line: Int, rule: Rule<A> }
 
-// Something that the typesetter has to mend.
-pub data Mistake { line: Int, message: Text }
-
 // The first line that can't be read, and what the lines above it say.
 pub data Unreadable { mistake: Mistake, above: Source }
 
@@ -49,7 +46,7 @@ pub fn parse(file: [u8]) -> Source {
   claim if succeeds { result.is_whole() }
 
   var reader = Reader {}
-  each_statement(file, (line, words) => {
+  text_file.each_statement(file, (line, words) => {
     invariant reader.is_whole()
 
     reader.line = line
@@ -60,33 +57,6 @@ pub fn parse(file: [u8]) -> Source {
 
   reader.source
 }
-
-// Calls `handle` with the number and the words of each line that has more than a comment.
-pub fn each_statement(file: [u8], handle: fn(Int, [Str]) fails Mistake) {
-  each_line(file, (line, text) => {
-    if unicode.trim(text).chars.first_where(is_line_break) is some(c) {
-      message = "a line has to end with LF or CR LF, but found {Name.letter(c)}"
-      fail Mistake { line, message }
-    }
-
-    (statement, _comment) = text.cut_text("//")
-    words = unicode.words(statement)
-    if not words.is_empty() { handle(line, words) }
-  })
-}
-
-// Calls `handle` with the number and the text of each line, up to its LF.
-pub fn each_line(file: [u8], handle: fn(Int, Str) fails Mistake) {
-  var line = 0
-  for bytes in (file.strip_prefix("\u{feff}") else file).split('\n') {
-    line += 1
-    handle(line, bytes.utf8() else fail Mistake { line, message: "this line isn't UTF-8 text" })
-  }
-}
-
-// An editor may start a new line at any of these, so a comment that ran on past one could hide a
-// rule.
-fn is_line_break(c: Char) -> Bool { c is '\n'..='\r' | '\u{85}' | '\u{2028}' | '\u{2029}' }
 
 fn Reader.read_statement(edit self, words: [Str]) {
   keyword = words[0]

@@ -1,13 +1,13 @@
 // Finds the words of a manuscript in which a ligature could form.
 import unicode
 import ./breaks { BreakList }
+import ./characters { is_alphabetic }
 import ./font { Font }
 import ./names { Name }
 import ./pairs { Glyph, Pair }
-import ./patterns { is_alphabetic }
 import ./replacements { Across }
 import ./setting
-import ./source
+import ./text_file
 
 // How often each word occurs, as it was typed.
 pub type WordCounts = Map<Text, Int>
@@ -24,7 +24,7 @@ pub data Entry { word: Text, headline: Text }
 
 pub fn count_words(file: [u8]) -> WordCounts {
   var counts = WordCounts()
-  source.each_line(file, (_, text) => {
+  text_file.each_line(file, (_, text) => {
     for run in unicode.split_where(text, c => c != '|' and not is_alphabetic(c)) {
       word = run.trim_chars("|")
       if not word.is_empty() { counts.increment(word) }

@@ -1,3 +1,4 @@
+import ./patterns
 import ./test_fonts { font_of }
 
 const rules = """
