@@ -4,6 +4,7 @@ import ./hand_made { Layout, with_checksum }
 import ./pairs { Glyph, Pair }
 import ./replacements { Keep }
 import ./setting
+import ./spelling { Parts }
 import ./test_fonts { file_of }
 import ./widths { Width }
 
@@ -103,7 +104,7 @@ fn expect_faithful(file: [u8], face: Font) {
       expect remade.replacements.by_pair.find(pair) == face.replacements.by_pair.find(pair)
       expect remade.kerns.find(pair) == face.kerns.find(pair)
 
-      word: setting.Parts = [[left], [right], [left, right] + glyphs]
+      word: Parts = [[left], [right], [left, right] + glyphs]
       expect setting.set(remade, Set(), word) == setting.set(face, Set(), word)
     }
   }

@@ -11,7 +11,8 @@ import ./names { Name }
 import ./patterns
 import ./report
 import ./replacements { Across }
-import ./setting
+import ./samples
+import ./spelling
 import ./survey
 import ./text_file { Mistake }
 
@@ -162,18 +163,18 @@ fn read_lists(lists: [cli.File]) -> BreakList {
 }
 
 fn set_words(face: Font, list: BreakList, across: Across, words: [Text]) -> Text {
-  letters = setting.alphabet(face)
-  samples = words.map(argument => {
+  letters = spelling.alphabet(face)
+  described = words.map(argument => {
     word = system.raw_name_bytes(argument).into_text()
       else fail refused("{argument}: this word isn't UTF-8 text")
-    sample = setting.sample(face, letters, list, across, word) catch bad {
+    sample = samples.sample(face, letters, list, across, word) catch bad {
       fail refused("{word}: {bad}")
     }
 
-    setting.describe(face, sample)
+    samples.describe(face, sample)
   })
 
-  samples.join("\n")
+  described.join("\n")
 }
 
 fn survey_file(metrics: cli.File, text: cli.File, breaking: Breaking) {

@@ -1,4 +1,5 @@
-import ./patterns
+import ./font { spell }
+import ./spelling { alphabet, split }
 import ./test_fonts { font_of, press }
 
 fn shapes(face: Font, word: Str, named: [Str] = []) -> Text {
@@ -46,42 +47,4 @@ test "a compound has the shapes of its two words" (first: List<Letter>, second: 
   head = first.map(letter => letter.name).join("")
   tail = second.map(letter => letter.name).join("")
   expect shapes(face, "{head}|{tail}") == "{shapes(face, head)} {shapes(face, tail)}".trim()
-}
-
-test "a backslash makes a letter of a bar or a backslash" {
-  face = font_of("glyph | 1\nglyph \\ 1\nglyph a 1")
-  expect shapes(face, `a\|\\|a`) == `a | \ a`
-  expect shapes(face, each(`\a`, `a\`)) fails BadWord.bad_escape
-  expect shapes(face, "ab") fails BadWord.missing_letter('b')
-}
-
-test "gaps are between the finished shapes, even across a break" {
-  face = font_of(press + "kern A and f by -1\nkern A and fi by -2\n")
-  expected = """
-    Afif|l: A fi f l = 1913
-      shape  width  gap
-      A        722   -2
-      fi       556
-      f        333  +25
-      l        279
-
-    """
-  expect describe(face, sample(face, alphabet(face), BreakList([]), Across(), "Afif|l")) == expected
-}
-
-fn shown_with(list: Str, word: Str) -> Text {
-  face = font_of(press + "glyph | 1\nglyph \\ 1")
-  sample(face, alphabet(face), BreakList(patterns.parse(list)), Across(), word).word
-}
-
-test "a word is shown as typed, with a bar at each listed break that has none" {
-  expect shown_with("break f|l", "|f||lfl|") == "|f||lf|l|"
-  expect shown_with("break auf|l at both", "|A|u|fl|") == "|A|u|f|l|"
-  expect shown_with("join f|l", "f|lfl") == "f|lfl"
-  expect shown_with("break f|l", "") == "" and shown_with("break f|l", "|") == "|"
-}
-
-test "an escaped bar is a letter to a pattern too, and isn't alphabetic" {
-  expect shown_with("break uf|l", `u\|fl`) == `u\|fl`
-  expect shown_with("break f|l at both", `u\|fl\\a`) == `u\|f|l\\a`
 }

@@ -6,7 +6,8 @@ import ./font { Font }
 import ./names { Name }
 import ./pairs { Glyph, Pair }
 import ./replacements { Across }
-import ./setting
+import ./samples
+import ./spelling
 import ./text_file
 
 // How often each word occurs, as it was typed.
@@ -35,7 +36,7 @@ pub fn count_words(file: [u8]) -> WordCounts {
 }
 
 pub fn of(face: Font, list: BreakList, across: Across, counts: WordCounts) -> Survey {
-  spec alphabet = setting.alphabet(face)
+  spec alphabet = spelling.alphabet(face)
 
   // There's an entry for each word that could have a ligature, and for no other.
   claim every word, _ in counts {
@@ -50,7 +51,7 @@ pub fn of(face: Font, list: BreakList, across: Across, counts: WordCounts) -> Su
     }
   }
 
-  letters = setting.alphabet(face)
+  letters = spelling.alphabet(face)
   var found = Survey {}
   for word, count in counts {
     invariant every done, _ in counts {
@@ -112,17 +113,17 @@ fn entry_for(
   across: Across,
   word: Str,
 ) -> Entry {
-  proved require setting.is_alphabet(letters, face)
+  proved require spelling.is_alphabet(letters, face)
 
   // The word is shown just as `set` sets it.
-  claim result.word == setting.sample(face, letters, list, across, word).word
-  claim result.headline == setting.headline(face, setting.sample(face, letters, list, across, word))
+  claim result.word == samples.sample(face, letters, list, across, word).word
+  claim result.headline == samples.headline(face, samples.sample(face, letters, list, across, word))
 
-  sample = setting.sample(face, letters, list, across, word) catch _ {
+  sample = samples.sample(face, letters, list, across, word) catch _ {
     panic("the word has only bars and the font's letters")
   }
 
-  Entry { word: sample.word, headline: setting.headline(face, sample) }
+  Entry { word: sample.word, headline: samples.headline(face, sample) }
 }
 
 pub fn Survey.describe(take self) -> Text {

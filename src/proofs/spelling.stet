@@ -1,5 +1,5 @@
-// Lemmas for `breaks_are_found` and `sample`.
-part of setting
+// Lemmas that a word's spelling is read back as the same parts.
+part of spelling
 
 proof fn pieces_read_back(pieces: [List<Char>], letters: Map<Char, Glyph>) {
   require pieces.size > 0
@@ -30,7 +30,7 @@ proof fn piece_reads_back(piece: [Char], rest: [Char], letters: Map<Char, Glyph>
   }
 }
 
-proof fn parts_read_back(parts: [List<Glyph>], face: Font, letters: Map<Char, Glyph>) {
+pub proof fn parts_read_back(parts: [List<Glyph>], face: Font, letters: Map<Char, Glyph>) {
   require parts.size > 0, is_alphabet(letters, face)
   require every glyph in joined(parts) {
     any _, known in letters { known == glyph }

@@ -1,0 +1,63 @@
+// Takes a word from what was typed to what's printed for it.
+import unicode
+import ./breaks { BreakList }
+import ./font { Font, spell }
+import ./listed_breaks { is_broken_as_listed, with_listed_breaks }
+import ./pairs { Glyph }
+import ./replacements { Across }
+import ./setting { Placed, set, shapes_of }
+import ./spelling { is_alphabet, parts_in, parts_read_back, show, split }
+
+// A word that has been set, and how it's shown, with a | at each break.
+pub data Sample { word: Text, placed: List<Placed> }
+
+// Sets a word with its typed breaks and the list's. `letters` is the font's alphabet.
+pub fn sample(
+  face: Font,
+  letters: Map<Char, Glyph>,
+  list: BreakList,
+  across: Across,
+  word: Str,
+) -> Sample {
+  proved require is_alphabet(letters, face)
+
+  // No list makes a word fail.
+  claim succeeds == (parts_in(word.chars.remaining(), letters, []) is not none)
+
+  // The word that's shown has just the right breaks, and is set with them.
+  claim if succeeds {
+    spec typed = split(word, letters)
+    spec shown = with_listed_breaks(face, list, typed)
+    parts_in(result.word.chars.remaining(), letters, []) == shown
+      and is_broken_as_listed(shown, typed, face, list.written)
+      and result.placed == set(face, across, shown)
+      and if across.is_empty() or shown.size == 1 {
+        shapes_of(result.placed) == shown.flat_map(part => face.replacements.apply(part))
+      }
+  }
+
+  parts = with_listed_breaks(face, list, split(word, letters))
+  proof parts_read_back(parts, face, letters)
+  Sample { word: show(face, parts), placed: set(face, across, parts) }
+}
+
+// ## Printing
+
+// Returns a line with the word, its shapes and their total width.
+pub fn headline(face: Font, shown: Sample) -> Text {
+  shapes = spell(face.names, shown.placed.map(one => one.glyph))
+  "{shown.word}: {shapes} = {shown.placed.sum(one => one.width + one.gap)}\n"
+}
+
+// Returns the headline, and then a table of the shapes' widths.
+pub fn describe(face: Font, shown: Sample) -> Text {
+  claim result.starts_with(headline(face, shown))
+
+  var rows: List<List<Text>> = [["", "shape", "width", "gap"]]
+  for one in shown.placed {
+    gap = if one.gap == 0 { "" } else if one.gap > 0 { "+{one.gap}" } else { "{one.gap}" }
+    rows.push(["", "{face.names[one.glyph]}", "{one.width}", gap])
+  }
+
+  headline(face, shown) + unicode.format_table(rows, [:left, :left, :right, :right])
+}
