@@ -5,7 +5,7 @@ import ./font { Font, spell }
 import ./listed_breaks { is_broken_as_listed, with_listed_breaks }
 import ./pairs { Glyph }
 import ./replacements { Across }
-import ./setting { Placed, set, shapes_of }
+import ./setting { Placed, set, placed_glyphs }
 import ./spelling { is_alphabet, parts_in, parts_read_back, show, split }
 
 // A word that has been set, and how it's shown, with a | at each break.
@@ -27,12 +27,12 @@ pub fn sample(
   // The word that's shown has just the right breaks, and is set with them.
   claim if succeeds {
     spec typed = split(word, letters)
-    spec shown = with_listed_breaks(face, list, typed)
-    parts_in(result.word.chars.remaining(), letters, []) == shown
-      and is_broken_as_listed(shown, typed, face, list.written)
-      and result.placed == set(face, across, shown)
-      and if across.is_empty() or shown.size == 1 {
-        shapes_of(result.placed) == shown.flat_map(part => face.replacements.apply(part))
+    spec broken = with_listed_breaks(face, list, typed)
+    parts_in(result.word.chars.remaining(), letters, []) == broken
+      and is_broken_as_listed(broken, typed, face, list.written)
+      and result.placed == set(face, across, broken)
+      and if across.is_empty() or broken.size == 1 {
+        placed_glyphs(result.placed) == broken.flat_map(part => face.replacements.apply(part))
       }
   }
 
@@ -44,20 +44,20 @@ pub fn sample(
 // ## Printing
 
 // Returns a line with the word, its shapes and their total width.
-pub fn headline(face: Font, shown: Sample) -> Text {
-  shapes = spell(face.names, shown.placed.map(one => one.glyph))
-  "{shown.word}: {shapes} = {shown.placed.sum(one => one.width + one.gap)}\n"
+pub fn headline(face: Font, set_word: Sample) -> Text {
+  shapes = spell(face.names, set_word.placed.map(one => one.glyph))
+  "{set_word.word}: {shapes} = {set_word.placed.sum(one => one.width + one.gap)}\n"
 }
 
 // Returns the headline, and then a table of the shapes' widths.
-pub fn describe(face: Font, shown: Sample) -> Text {
-  claim result.starts_with(headline(face, shown))
+pub fn describe(face: Font, set_word: Sample) -> Text {
+  claim result.starts_with(headline(face, set_word))
 
   var rows: List<List<Text>> = [["", "shape", "width", "gap"]]
-  for one in shown.placed {
+  for one in set_word.placed {
     gap = if one.gap == 0 { "" } else if one.gap > 0 { "+{one.gap}" } else { "{one.gap}" }
     rows.push(["", "{face.names[one.glyph]}", "{one.width}", gap])
   }
 
-  headline(face, shown) + unicode.format_table(rows, [:left, :left, :right, :right])
+  headline(face, set_word) + unicode.format_table(rows, [:left, :left, :right, :right])
 }

@@ -9,12 +9,12 @@ import ./widths { Width }
 pub data Placed { glyph: Glyph, width: Width, gap: Gap }
 
 pub fn set(face: Font, across: Across, parts: Parts) -> List<Placed> {
-  claim shapes_of(result) == shapes_in(face.replacements, across, parts)
+  claim placed_glyphs(result) == expected_shapes(face.replacements, across, parts)
 
   // Each part has just the shapes that it would have alone, if there's no break, or if nothing but
   // ligatures and unused glyphs is named.
   claim if parts.size == 1 or nothing_crosses(face.replacements, across) {
-    shapes_of(result) == parts.flat_map(letters => face.replacements.apply(letters))
+    placed_glyphs(result) == parts.flat_map(letters => face.replacements.apply(letters))
   }
 
   // Whatever is named, there's a shape for each part that has a letter.
@@ -23,7 +23,7 @@ pub fn set(face: Font, across: Across, parts: Parts) -> List<Placed> {
   // Whatever the rules are, letters with a break between each two stay those letters, unless a
   // named shape may be made at a break.
   claim if nothing_crosses(face.replacements, across) and parts.all(letters => letters.size <= 1) {
-    shapes_of(result) == parts.flat_map(letters => letters)
+    placed_glyphs(result) == parts.flat_map(letters => letters)
   }
 
   // Each shape has its own width, and the kern that it has with the next one, even across a break.
@@ -39,7 +39,7 @@ pub fn set(face: Font, across: Across, parts: Parts) -> List<Placed> {
 
   claim terminates
 
-  shapes = shapes_for(face.replacements, across, parts)
+  shapes = make_shapes(face.replacements, across, parts)
   List.filled_by(shapes.size, at => {
     Placed {
       glyph: shapes[at],
@@ -49,8 +49,8 @@ pub fn set(face: Font, across: Across, parts: Parts) -> List<Placed> {
   })
 }
 
-fn shapes_for(rules: Replacements, across: Across, parts: Parts) -> List<Glyph> {
-  claim result == shapes_in(rules, across, parts)
+fn make_shapes(rules: Replacements, across: Across, parts: Parts) -> List<Glyph> {
+  claim result == expected_shapes(rules, across, parts)
   claim if parts.size == 1 or nothing_crosses(rules, across) {
     result == parts.flat_map(letters => rules.apply(letters))
   }
@@ -105,9 +105,9 @@ fn gap_after(face: Font, shapes: [Glyph], at: Int) -> Gap {
 // ## What the shapes should be
 
 // The shapes of a word, which is read from its first part to its last.
-spec fn shapes_in(rules: Replacements, across: Across, parts: [List<Glyph>]) -> [Glyph] {
+spec fn expected_shapes(rules: Replacements, across: Across, parts: [List<Glyph>]) -> [Glyph] {
   last = parts.last() else return []
-  followed_by(rules, across, shapes_in(rules, across, parts[..parts.size - 1]), last)
+  followed_by(rules, across, expected_shapes(rules, across, parts[..parts.size - 1]), last)
 }
 
 // The shapes of a word that has `shapes` before its last break, and the letters of `part` after it.
@@ -131,7 +131,7 @@ spec fn nothing_crosses(rules: Replacements, across: Across) -> Bool {
   every pair: Pair { not may_cross(rules.by_pair, across, pair) }
 }
 
-pub spec fn shapes_of(word: [Placed]) -> [Glyph] { word.map(placed => placed.glyph) }
+pub spec fn placed_glyphs(word: [Placed]) -> [Glyph] { word.map(placed => placed.glyph) }
 
 // A word with no break is set the same, whatever is named.
 pub proof fn names_need_a_break(face: Font, across: Across, others: Across, parts: Parts) {

@@ -36,6 +36,7 @@ pub fn alphabet(face: Font) -> Map<Char, Glyph> {
 
 // A | marks a break. \| and \\ are the letters | and \.
 pub fn split(word: Str, letters: Map<Char, Glyph>) -> Parts {
+  // It refuses just the words that stand for no parts, and gives the parts of any other.
   claim succeeds == (parts_in(word.chars.remaining(), letters, []) is not none)
   claim if succeeds { parts_in(word.chars.remaining(), letters, []) == result }
   claim if succeeds {
@@ -44,6 +45,16 @@ pub fn split(word: Str, letters: Map<Char, Glyph>) -> Parts {
         any _, known in letters { known == glyph }
       }
     }
+  }
+
+  // The same from the typesetter's side: whatever pieces they write with breaks between them, and
+  // whichever letters need an escape, it's just those pieces that are read.
+  claim every pieces: List<List<Char>> {
+    if is_compound_of(word, pieces, letters) {
+      succeeds and result == pieces.map(piece => glyphs_of(piece, letters))
+    }
+  } by {
+    pieces_read_back(pieces, letters)
   }
 
   spec whole = parts_in(word.chars.remaining(), letters, [])
@@ -129,6 +140,12 @@ pub spec fn parts_in(
   }
 }
 
+spec fn is_compound_of(word: Str, pieces: [List<Char>], letters: Map<Char, Glyph>) -> Bool {
+  pieces.size > 0 and word.chars.remaining() == marked(pieces) and every piece in pieces {
+    every c in piece { letters.has(c) }
+  }
+}
+
 // How a typesetter writes a compound word, with a break between each two of its pieces.
 spec fn marked(pieces: [List<Char>]) -> [Char] {
   first = pieces.first() else return []
@@ -152,15 +169,3 @@ spec fn char_of(glyph: Glyph, face: Font) -> Char {
 }
 
 pub spec fn joined(parts: [List<Glyph>]) -> [Glyph] { parts.flat_map(part => part) }
-
-// Whatever letters a compound has, it's split into just the pieces that were marked.
-pub proof fn breaks_are_found(word: Str, pieces: [List<Char>], letters: Map<Char, Glyph>) {
-  require pieces.size > 0, word.chars.remaining() == marked(pieces)
-  require every piece in pieces {
-    every c in piece { letters.has(c) }
-  }
-
-  claim split(word, letters) == pieces.map(piece => glyphs_of(piece, letters))
-
-  pieces_read_back(pieces, letters)
-}
