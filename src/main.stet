@@ -11,8 +11,7 @@ import ./names { Name }
 import ./patterns
 import ./report
 import ./replacements { Across }
-import ./samples
-import ./spelling
+import ./samples { Setter }
 import ./survey
 import ./text_file { Mistake }
 
@@ -73,12 +72,8 @@ fn run(command: Command) {
       summary = compile_file(rules, output.out)
       if is_stdout_taken { io.print_error(summary.trim_end()) } else { print(summary) }
     }
-    :set(metrics, words, breaking) => {
-      face = decode(metrics, io.read(metrics.path()))
-      across = find_shapes(face, breaking.across)
-      print(set_words(face, read_lists(breaking.breaks), across, words))
-    }
-    :survey(metrics, text, breaking) => survey_file(metrics, text, breaking)
+    :set(metrics, words, breaking) => print(set_words(load_setter(metrics, breaking), words))
+    :survey(metrics, text, breaking) => print(survey_file(load_setter(metrics, breaking), text))
     :decompile(metrics) => decompile_file(metrics)
   }
 }
@@ -137,6 +132,15 @@ fn decode(metrics: cli.File, file: [u8]) -> Font {
   metrics_file.decode(file) catch bad { fail refused("{metrics.text()}: {bad}") }
 }
 
+// Only the first fault is reported, so this order is a rule: the metrics file, then the names and
+// then the lists. The words or the text come after all three.
+fn load_setter(metrics: cli.File, breaking: Breaking) -> Setter {
+  face = decode(metrics, io.read(metrics.path()))
+  across = find_shapes(face, breaking.across)
+  list = read_lists(breaking.breaks)
+  Setter(face, list, across)
+}
+
 fn find_shapes(face: Font, arguments: [Text]) -> Across {
   var across = Across()
   if arguments.is_empty() { return across }
@@ -162,25 +166,18 @@ fn read_lists(lists: [cli.File]) -> BreakList {
   }))
 }
 
-fn set_words(face: Font, list: BreakList, across: Across, words: [Text]) -> Text {
-  letters = spelling.alphabet(face)
+fn set_words(setter: Setter, words: [Text]) -> Text {
   described = words.map(argument => {
     word = system.raw_name_bytes(argument).into_text()
       else fail refused("{argument}: this word isn't UTF-8 text")
-    sample = samples.sample(face, letters, list, across, word) catch bad {
-      fail refused("{word}: {bad}")
-    }
-
-    samples.describe(face, sample)
+    sample = setter.sample(word) catch bad { fail refused("{word}: {bad}") }
+    samples.describe(setter.face, sample)
   })
 
   described.join("\n")
 }
 
-fn survey_file(metrics: cli.File, text: cli.File, breaking: Breaking) {
-  face = decode(metrics, io.read(metrics.path()))
-  across = find_shapes(face, breaking.across)
-  list = read_lists(breaking.breaks)
+fn survey_file(setter: Setter, text: cli.File) -> Text {
   counts = survey.count_words(io.read(text.path())) catch Mistake(e) { fail located(text, e) }
-  print(survey.of(face, list, across, counts).describe())
+  survey.of(setter, counts).describe()
 }

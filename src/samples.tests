@@ -1,5 +1,4 @@
 import ./patterns
-import ./spelling { alphabet }
 import ./test_fonts { font_of, press }
 
 test "gaps are between the finished shapes, even across a break" {
@@ -13,12 +12,12 @@ test "gaps are between the finished shapes, even across a break" {
       l        279
 
     """
-  expect describe(face, sample(face, alphabet(face), BreakList([]), Across(), "Afif|l")) == expected
+  expect describe(face, Setter(face, BreakList([]), Across()).sample("Afif|l")) == expected
 }
 
 fn shown_with(list: Str, word: Str) -> Text {
   face = font_of(press + "glyph | 1\nglyph \\ 1")
-  sample(face, alphabet(face), BreakList(patterns.parse(list)), Across(), word).word
+  Setter(face, BreakList(patterns.parse(list)), Across()).sample(word).word
 }
 
 test "a word is shown as typed, with a bar at each listed break that has none" {

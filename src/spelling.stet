@@ -21,10 +21,7 @@ pub BadWord is Shown {
 
 // The glyph for each character that a word may have.
 pub fn alphabet(face: Font) -> Map<Char, Glyph> {
-  claim every c, glyph in result { face.names.get(glyph) == :letter(c) }
-  claim every name in face.names {
-    if name is :letter(c) { result.has(c) }
-  }
+  claim is_alphabet(result, face)
 
   var letters = Map<Char, Glyph>()
   for glyph, name in face.names {
@@ -119,8 +116,11 @@ pub fn letter_of(face: Font, glyph: Glyph) -> Char {
 
 // ## What a spelling means
 
+// Whether `letters` has just the font's letters, each with its own glyph.
 pub spec fn is_alphabet(letters: Map<Char, Glyph>, face: Font) -> Bool {
-  every c, glyph in letters { face.names.get(glyph) == :letter(c) }
+  (every c, glyph in letters { face.names.get(glyph) == :letter(c) }) and every name in face.names {
+    if name is :letter(c) { letters.has(c) }
+  }
 }
 
 // The parts that `typed` stands for, if `begun` is the start of the first one.

@@ -1,13 +1,9 @@
 // Finds the words of a manuscript in which a ligature could form.
 import unicode
-import ./breaks { BreakList }
 import ./characters { is_alphabetic }
-import ./font { Font }
 import ./names { Name }
-import ./pairs { Glyph, Pair }
-import ./replacements { Across }
-import ./samples
-import ./spelling
+import ./pairs { Pair }
+import ./samples { Setter }
 import ./text_file
 
 // How often each word occurs, as it was typed.
@@ -35,47 +31,42 @@ pub fn count_words(file: [u8]) -> WordCounts {
   counts
 }
 
-pub fn of(face: Font, list: BreakList, across: Across, counts: WordCounts) -> Survey {
-  spec alphabet = spelling.alphabet(face)
-
+pub fn of(setter: Setter, counts: WordCounts) -> Survey {
   // There's an entry for each word that could have a ligature, and for no other.
   claim every word, _ in counts {
-    if is_listable(face, alphabet, word) {
-      result.listed.has(entry_for(face, alphabet, list, across, word))
-    }
+    if is_listable(setter, word) { result.listed.has(entry_for(setter, word)) }
   }
 
   claim every entry, _ in result.listed {
     any word, _ in counts {
-      is_listable(face, alphabet, word) and entry == entry_for(face, alphabet, list, across, word)
+      is_listable(setter, word) and entry == entry_for(setter, word)
     }
   }
 
-  letters = spelling.alphabet(face)
   var found = Survey {}
   for word, count in counts {
     invariant every done, _ in counts {
-      if not _rest.has(done) and is_listable(face, letters, done) {
-        found.listed.has(entry_for(face, letters, list, across, done))
+      if not _rest.has(done) and is_listable(setter, done) {
+        found.listed.has(entry_for(setter, done))
       }
     }
 
     invariant every entry, _ in found.listed {
       any done, _ in counts {
-        is_listable(face, letters, done) and entry == entry_for(face, letters, list, across, done)
+        is_listable(setter, done) and entry == entry_for(setter, done)
       }
     }
 
     found.words += count
     unbroken = word.char_list().filter(c => c != '|')
-    lacking = unbroken.filter(c => not letters.has(c))
-    prove lacking.is_empty() == every c in unbroken { letters.has(c) }
+    lacking = unbroken.filter(c => not setter.letters.has(c))
+    prove lacking.is_empty() == every c in unbroken { setter.letters.has(c) }
     if not lacking.is_empty() {
       found.skipped += count
       found.missing.extend(lacking)
-    } else if has_replacement(face, letters, unbroken) {
-      prove is_listable(face, letters, word)
-      found.listed.get_or_insert(entry_for(face, letters, list, across, word), 0) += count
+    } else if has_replacement(setter, unbroken) {
+      prove is_listable(setter, word)
+      found.listed.get_or_insert(entry_for(setter, word), 0) += count
     }
   }
 
@@ -83,47 +74,37 @@ pub fn of(face: Font, list: BreakList, across: Across, counts: WordCounts) -> Su
 }
 
 // Whether the font has all of the word's letters, and a replacement for two that are neighbors.
-spec fn is_listable(face: Font, letters: Map<Char, Glyph>, word: Str) -> Bool {
+spec fn is_listable(setter: Setter, word: Str) -> Bool {
   unbroken = word.chars.remaining().filter(c => c != '|')
-  (every c in unbroken { letters.has(c) })
-    and any at in 1..unbroken.size { is_replaced(face, letters, unbroken[at - 1], unbroken[at]) }
+  (every c in unbroken { setter.letters.has(c) })
+    and any at in 1..unbroken.size { is_replaced(setter, unbroken[at - 1], unbroken[at]) }
 }
 
-spec fn is_replaced(face: Font, letters: Map<Char, Glyph>, first: Char, second: Char) -> Bool {
-  letters.get(first) is some(left)
-    and letters.get(second) is some(right)
-    and face.replacements.by_pair.find(Pair { left, right }) is not none
+spec fn is_replaced(setter: Setter, first: Char, second: Char) -> Bool {
+  setter.letters.get(first) is some(left)
+    and setter.letters.get(second) is some(right)
+    and setter.face.replacements.by_pair.find(Pair { left, right }) is not none
 }
 
-fn has_replacement(face: Font, letters: Map<Char, Glyph>, word: [Char]) -> Bool {
-  claim result == any at in 1..word.size { is_replaced(face, letters, word[at - 1], word[at]) }
+fn has_replacement(setter: Setter, word: [Char]) -> Bool {
+  claim result == any at in 1..word.size { is_replaced(setter, word[at - 1], word[at]) }
 
   for at in 1..word.size {
-    pair = Pair { left: letters[word[at - 1]], right: letters[word[at]] }
-    if face.replacements.by_pair.find(pair) is not none { return true }
+    pair = Pair { left: setter.letters[word[at - 1]], right: setter.letters[word[at]] }
+    if setter.face.replacements.by_pair.find(pair) is not none { return true }
   }
 
   false
 }
 
-fn entry_for(
-  face: Font,
-  letters: Map<Char, Glyph>,
-  list: BreakList,
-  across: Across,
-  word: Str,
-) -> Entry {
-  proved require spelling.is_alphabet(letters, face)
-
+fn entry_for(setter: Setter, word: Str) -> Entry {
   // The word is shown just as `set` sets it.
-  claim result.word == samples.sample(face, letters, list, across, word).word
-  claim result.headline == samples.headline(face, samples.sample(face, letters, list, across, word))
+  claim result.word == setter.sample(word).word
+  claim result.headline == samples.headline(setter.face, setter.sample(word))
 
-  sample = samples.sample(face, letters, list, across, word) catch _ {
-    panic("the word has only bars and the font's letters")
-  }
+  sample = setter.sample(word) catch _ { panic("the word has only bars and the font's letters") }
 
-  Entry { word: sample.word, headline: samples.headline(face, sample) }
+  Entry { word: sample.word, headline: samples.headline(setter.face, sample) }
 }
 
 pub fn Survey.describe(take self) -> Text {

@@ -1,4 +1,6 @@
+import ./breaks { BreakList }
 import ./patterns
+import ./replacements { Across }
 import ./test_fonts { font_of }
 
 const rules = """
@@ -13,8 +15,8 @@ const rules = """
   """
 
 fn surveyed(text: Str, list: Str = "") -> List<Text> {
-  face = font_of(rules)
-  printed = of(face, BreakList(patterns.parse(list)), Across(), count_words(text)).describe()
+  setter = Setter(font_of(rules), BreakList(patterns.parse(list)), Across())
+  printed = of(setter, count_words(text)).describe()
   printed.lines().map(line => "{line}")
 }
 
