@@ -13,7 +13,7 @@ pub fn describe(
 ) -> Text {
   match endless {
     :runaway(pair) => {
-      limit = replacements.max_steps.with_commas()
+      limit = replacements.max_replacements.with_commas()
       "{quote(glyph_names, pair)} would take more than {limit} replacements to set"
     }
     :cycle(steps) => {

@@ -79,7 +79,7 @@ fn doubling_rules(levels: Size) -> List<Rule<Replacement>> {
 }
 
 test "rules that keep doubling a pair's work are rejected once it passes the limit" {
-  expect checked(doubling_rules(19), 39).apply([0, 19]) == [1]  // This takes 655,356 steps.
+  expect checked(doubling_rules(19), 39).apply([0, 19]) == [1]  // 655,356 replacements
   expect checked(doubling_rules(100), 201) fails :runaway(Pair { left: 0, right: 20 })
 }
 
@@ -87,7 +87,7 @@ test "rules that keep doubling a pair's work are rejected once it passes the lim
 
 // Three glyphs make 9 pairs, and each at most doubles the work. So a pair that takes this many
 // replacements never ends.
-const endless_steps = 512
+const endless_count = 512
 
 // Returns the word after at most `limit` replacements, and the pairs that were replaced.
 fn rewrite(rules: [Rule<Replacement>], letters: [Glyph], limit: Int) -> (List<Glyph>, List<Pair>) {
@@ -120,18 +120,18 @@ fn expect_as_model(rules: List<Rule<Replacement>>, word: List<Glyph>) {
     shown = steps.map(step => step.pair)
     expect Set.of(shown).size == shown.size and shown.size > 0
     for at, pair in shown {
-      (_, replaced) = rewrite(rules, [pair.left, pair.right], endless_steps)
-      expect replaced.size == endless_steps and replaced[1..].has(shown[(at + 1) % shown.size])
+      (_, replaced) = rewrite(rules, [pair.left, pair.right], endless_count)
+      expect replaced.size == endless_count and replaced[1..].has(shown[(at + 1) % shown.size])
     }
 
-    (_, all_replaced) = rewrite(rules, [shown[0].left, shown[0].right], endless_steps)
+    (_, all_replaced) = rewrite(rules, [shown[0].left, shown[0].right], endless_count)
     expect steps.flat_map(step => [step.pair] + step.on_the_way) == Set.of(all_replaced).keys()
 
     return
   }
 
   for one in rules {
-    expect rewrite(rules, one.lefts + one.rights, endless_steps).1.size < endless_steps
+    expect rewrite(rules, one.lefts + one.rights, endless_count).1.size < endless_count
   }
 
   expect replacements.apply(word) == rewrite(rules, word, Int.max_value()).0

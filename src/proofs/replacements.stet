@@ -13,14 +13,14 @@ proof fn outcome_is_real(
   count: Int,
 ) {
   require are_consistent(by_pair, known), outcome(by_pair, known, pair) == found
-  decreases found.steps
+  decreases found.count
 
-  claim if count >= found.steps {
+  claim if count >= found.count {
     unread(by_pair, [pair.left, pair.right] + rest, count)
-      == unread(by_pair, [found.last] + rest, count - found.steps)
+      == unread(by_pair, [found.last] + rest, count - found.count)
   }
 
-  claim if count < found.steps and found.steps > 0 {
+  claim if count < found.count and found.count > 0 {
     unread(by_pair, [pair.left, pair.right] + rest, count).size >= 2
   }
 
@@ -33,7 +33,7 @@ proof fn outcome_is_real(
         outcome_is_real(by_pair, known, first, inner, after, count - 1)
         second = Pair { left: inner.last, right: pair.right }
         if replacement.keep.keeps_right and outcome(by_pair, known, second) is some(outer) {
-          outcome_is_real(by_pair, known, second, outer, rest, count - 1 - inner.steps)
+          outcome_is_real(by_pair, known, second, outer, rest, count - 1 - inner.count)
         }
       }
     } else {
@@ -53,20 +53,20 @@ proof fn settled_pairs_end(by_pair: PairTable<Replacement>, known: Outcomes) {
 
   claim all_end(by_pair)
 
-  prove every pair: Pair { ends_within(by_pair, pair, max_steps) } by {
+  prove every pair: Pair { ends_within(by_pair, pair, max_replacements) } by {
     if outcome(by_pair, known, pair) is some(found) {
-      outcome_is_real(by_pair, known, pair, found, [], max_steps)
+      outcome_is_real(by_pair, known, pair, found, [], max_replacements)
     }
   }
 }
 
-proof fn too_many_steps_are_real(by_pair: PairTable<Replacement>, known: Outcomes, pair: Pair) {
-  require are_consistent(by_pair, known), progress(by_pair, known, pair) == :too_many_steps
+proof fn runaway_is_real(by_pair: PairTable<Replacement>, known: Outcomes, pair: Pair) {
+  require are_consistent(by_pair, known), progress(by_pair, known, pair) == :over_limit
 
-  claim not ends_within(by_pair, pair, max_steps) and not never_ends(by_pair, pair)
+  claim not ends_within(by_pair, pair, max_replacements) and not never_ends(by_pair, pair)
 
-  runaway_is_bounded(by_pair, known, pair, Count { count: max_steps })
-  runaway_is_bounded(by_pair, known, pair, Count { count: 2 * max_steps + 1 })
+  runaway_is_bounded(by_pair, known, pair, Count { count: max_replacements })
+  runaway_is_bounded(by_pair, known, pair, Count { count: 2 * max_replacements + 1 })
 }
 
 // A pair that runs away makes at most two others, and each of those ends in time.
@@ -76,10 +76,10 @@ proof fn runaway_is_bounded(
   pair: Pair,
   replaced: Count,
 ) {
-  require are_consistent(by_pair, known), progress(by_pair, known, pair) == :too_many_steps
+  require are_consistent(by_pair, known), progress(by_pair, known, pair) == :over_limit
 
-  claim if replaced.count == max_steps { not ends_within(by_pair, pair, replaced.count) }
-  claim if replaced.count > 2 * max_steps {
+  claim if replaced.count == max_replacements { not ends_within(by_pair, pair, replaced.count) }
+  claim if replaced.count > 2 * max_replacements {
     ends_within(by_pair, pair, replaced.count) and not never_ends(by_pair, pair)
   }
 
@@ -91,7 +91,7 @@ proof fn runaway_is_bounded(
         outcome_is_real(by_pair, known, first, inner, after, replaced.count - 1)
         second = Pair { left: inner.last, right: pair.right }
         if replacement.keep.keeps_right and outcome(by_pair, known, second) is some(outer) {
-          outcome_is_real(by_pair, known, second, outer, [], replaced.count - 1 - inner.steps)
+          outcome_is_real(by_pair, known, second, outer, [], replaced.count - 1 - inner.count)
         }
       }
     } else {
@@ -116,8 +116,8 @@ proof fn needed_pair_is_reached(
   if by_pair.find(pair) is some(replacement) {
     first = Pair { left: pair.left, right: replacement.glyph }
     if replacement.keep.keeps_left and outcome(by_pair, known, first) is some(inner) {
-      outcome_is_real(by_pair, known, first, inner, [pair.right], inner.steps)
-      shows_lead(by_pair, pair, next, Count { count: 1 + inner.steps })
+      outcome_is_real(by_pair, known, first, inner, [pair.right], inner.count)
+      shows_lead(by_pair, pair, next, Count { count: 1 + inner.count })
     } else {
       shows_lead(by_pair, pair, next, Count { count: 1 })
     }
@@ -245,7 +245,7 @@ proof fn endless_is_unknown(by_pair: PairTable<Replacement>, known: Outcomes, pa
   claim not known.has(slot(by_pair, pair))
 
   if outcome(by_pair, known, pair) is some(found) {
-    replaced = Count { count: found.steps }
+    replaced = Count { count: found.count }
     outcome_is_real(by_pair, known, pair, found, [], replaced.count)
   }
 }
@@ -273,74 +273,74 @@ spec fn ends_or_is_in(
   outcome(by_pair, known, pair) is not none or cycle.has(pair)
 }
 
-// Whether `named` has the loop, and each pair with a rule that a named pair makes, unless that's
+// Whether `shown` has the loop, and each pair with a rule that a shown pair makes, unless that's
 // still pending or its step hasn't been begun. Apart from the loop's own pairs, they all end.
 spec fn is_explored(
   by_pair: PairTable<Replacement>,
   known: Outcomes,
   cycle: [Pair],
   begun: Int,
-  named: Set<Pair>,
+  shown: Set<Pair>,
   pending: [Pair],
 ) -> Bool {
   0 <= begun <= cycle.size
-    and (every pair in cycle { named.has(pair) })
+    and (every pair in cycle { shown.has(pair) })
     and (every pair in pending { ends_or_is_in(by_pair, known, cycle, pair) })
-    and (every pair in named { ends_or_is_in(by_pair, known, cycle, pair) })
-    and every pair in named {
+    and (every pair in shown { ends_or_is_in(by_pair, known, cycle, pair) })
+    and every pair in shown {
       cycle[begun..].has(pair) or every made in pairs_made(by_pair, known, pair) {
-        by_pair.find(made) is none or named.has(made) or pending.has(made)
+        by_pair.find(made) is none or shown.has(made) or pending.has(made)
       }
     }
 }
 
-// Until a named pair is finished, the pair that's replaced next is a named one.
-proof fn stays_named(
+// Until a shown pair is finished, the pair that's replaced next is a shown one.
+proof fn stays_shown(
   by_pair: PairTable<Replacement>,
   known: Outcomes,
   cycle: [Pair],
-  named: Set<Pair>,
+  shown: Set<Pair>,
   pair: Pair,
   rest: [Glyph],
   count: Int,
 ) {
   require are_consistent(by_pair, known), is_stuck(by_pair, known, cycle)
-  require is_explored(by_pair, known, cycle, cycle.size, named, []), named.has(pair)
-  require count >= 0, if outcome(by_pair, known, pair) is some(found) { count < found.steps }
+  require is_explored(by_pair, known, cycle, cycle.size, shown, []), shown.has(pair)
+  require count >= 0, if outcome(by_pair, known, pair) is some(found) { count < found.count }
   decreases count
 
   claim unread(by_pair, [pair.left, pair.right] + rest, count) is [left, right, ..]
-    and named.has(Pair { left, right })
+    and shown.has(Pair { left, right })
 
   if count > 0 and by_pair.find(pair) is some(replacement) {
     made = pairs_made(by_pair, known, pair)
     after = if replacement.keep is :both { [pair.right] + rest } else { rest }
-    if outcome(by_pair, known, made[0]) is some(inner) and inner.steps < count {
+    if outcome(by_pair, known, made[0]) is some(inner) and inner.count < count {
       outcome_is_real(by_pair, known, made[0], inner, after, count - 1)
-      stays_named(by_pair, known, cycle, named, made[1], rest, count - 1 - inner.steps)
+      stays_shown(by_pair, known, cycle, shown, made[1], rest, count - 1 - inner.count)
     } else {
-      stays_named(by_pair, known, cycle, named, made[0], after, count - 1)
+      stays_shown(by_pair, known, cycle, shown, made[0], after, count - 1)
     }
   }
 }
 
-proof fn all_are_named(
+proof fn all_are_shown(
   by_pair: PairTable<Replacement>,
   known: Outcomes,
   cycle: [Pair],
-  named: Set<Pair>,
+  shown: Set<Pair>,
   steps: [LoopStep],
 ) {
   require are_consistent(by_pair, known), is_stuck(by_pair, known, cycle)
-  require is_explored(by_pair, known, cycle, cycle.size, named, []),
+  require is_explored(by_pair, known, cycle, cycle.size, shown, []),
     steps.map(step => step.pair) == cycle
-  require every one in named { cycle.has(one) or is_named(steps, one) }
+  require every one in shown { cycle.has(one) or is_shown(steps, one) }
 
-  claim names_all(by_pair, steps)
+  claim shows_all(by_pair, steps)
 
   prove every pair: Pair, later: Pair, replaced: Count {
-    if cycle.has(pair) and reaches(by_pair, pair, later, replaced.count) { named.has(later) }
+    if cycle.has(pair) and reaches(by_pair, pair, later, replaced.count) { shown.has(later) }
   } by {
-    stays_named(by_pair, known, cycle, named, pair, [], replaced.count)
+    stays_shown(by_pair, known, cycle, shown, pair, [], replaced.count)
   }
 }

@@ -1,6 +1,12 @@
 // Applies rules that have passed the check, to a run of letters or to the pair at a break.
 part of replacements
 
+// Whether the glyphs that are being rewritten have a break among them.
+type Boundary =
+  | no_break
+  // The break stays before the last glyph, whatever that's replaced by.
+  | before_last(across: read Across)
+
 // Returns the glyphs that a run of letters becomes, if it has no break in it.
 pub fn Replacements.apply(self, letters: [Glyph]) -> List<Glyph> {
   claim terminates
@@ -13,7 +19,7 @@ pub fn Replacements.apply(self, letters: [Glyph]) -> List<Glyph> {
       and result == rewritten(@by_pair, letters, replaced.count)
   }
 
-  @rewrite(letters, none)
+  @rewrite(letters, :no_break)
 }
 
 // Returns the glyphs that a pair becomes, if it has a break in it. Only the last is after the
@@ -32,27 +38,26 @@ pub fn Replacements.apply_at_break(self, pair: Pair, across: Across) -> List<Gly
   claim result[result.size - 1] == pair.right or across.has(result[result.size - 1])
   claim if not may_cross(@by_pair, across, pair) { result == [pair.left, pair.right] }
 
-  @rewrite([pair.left, pair.right], across)
+  @rewrite([pair.left, pair.right], :before_last(across))
 }
 
-// If there's an `across`, a break comes before the last glyph, whatever that glyph is replaced by.
-fn Replacements.rewrite(self, letters: [Glyph], across: read Across?) -> List<Glyph> {
+fn Replacements.rewrite(self, letters: [Glyph], boundary: Boundary) -> List<Glyph> {
   claim terminates
   claim if letters.size <= 1 { result == letters }
   claim result.is_empty() == letters.is_empty()
   claim any replaced: Count {
     result == rewritten(@by_pair, letters, replaced.count)
-      and if across is some(named) {
-        first_stops_after(@by_pair, named, letters, replaced.count)
+      and if boundary is :before_last(across) {
+        first_stops_after(@by_pair, across, letters, replaced.count)
       } else {
         unread(@by_pair, letters, replaced.count).size < 2
       }
   }
 
-  claim if across is some(named) and letters is [first, second] {
+  claim if boundary is :before_last(across) and letters is [first, second] {
     result.size >= 2
-      and (result[result.size - 1] == second or named.has(result[result.size - 1]))
-      and if not may_cross(@by_pair, named, Pair { left: first, right: second }) {
+      and (result[result.size - 1] == second or across.has(result[result.size - 1]))
+      and if not may_cross(@by_pair, across, Pair { left: first, right: second }) {
         result == letters
       }
   }
@@ -77,21 +82,23 @@ fn Replacements.rewrite(self, letters: [Glyph], across: read Across?) -> List<Gl
       }
     }
 
-    invariant if across is some(named) {
-      never_stops_before(@by_pair, named, letters, replaced.count)
+    invariant if boundary is :before_last(across) {
+      never_stops_before(@by_pair, across, letters, replaced.count)
     }
 
-    invariant if across is some(named) and letters is [first, second] {
+    invariant if boundary is :before_last(across) and letters is [first, second] {
       spec last = pending.first() else left
       (pending.size > 0 or done.size > 0)
-        and (last == second or named.has(last))
-        and if not may_cross(@by_pair, named, Pair { left: first, right: second }) {
+        and (last == second or across.has(last))
+        and if not may_cross(@by_pair, across, Pair { left: first, right: second }) {
           done + [left] + pending.reversed() == letters
         }
     }
 
     if @by_pair.find(Pair { left, right }) is some(replacement) {
-      if pending.is_empty() and across is some(named) and not replacement.is_made_at_break(named) {
+      if pending.is_empty()
+          and boundary is :before_last(across)
+          and not replacement.is_made_at_break(across) {
         return done + [left, right]
       }
 
@@ -117,7 +124,7 @@ fn Replacement.is_made_at_break(self, across: Across) -> Bool {
   @keep is not :neither and across.has(@glyph)
 }
 
-// A bound on the number of times that the loop in `apply` has still to run.
+// A bound on the number of times that the loop in `rewrite` has still to run, which is why it ends.
 spec fn work_left(
   by_pair: PairTable<Replacement>,
   known: Outcomes,
@@ -128,5 +135,5 @@ spec fn work_left(
 
   right = pending.last() else return 0
   next = outcome(by_pair, known, Pair { left, right }) else return 0
-  1 + 2 * next.steps + work_left(by_pair, known, next.last, pending[..pending.size - 1])
+  1 + 2 * next.count + work_left(by_pair, known, next.last, pending[..pending.size - 1])
 }

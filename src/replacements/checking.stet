@@ -1,17 +1,17 @@
 // Checks that every pair is finished within the limit.
 part of replacements
 
-pub const max_steps = 1_000_000  // The owner has settled on this limit.
+pub const max_replacements = 1_000_000  // for one pair; this limit is the owner's
 
 // Why replacements were rejected.
 pub type Endless =
   | cycle(List<LoopStep>)  // Each step leads to the next, and the last leads to the first.
-  | runaway(Pair)          // This pair ends, but takes more than `max_steps` replacements.
+  | runaway(Pair)          // This pair ends, but takes more than `max_replacements` replacements.
 
-type Steps = Int where 0 <= it <= max_steps
+type ReplacementCount = Int where 0 <= it <= max_replacements
 
-// A pair takes `steps` replacements in all, after which `last` meets the rest of the word.
-data Outcome { last: Glyph, steps: Steps }
+// A pair takes `count` replacements in all, after which `last` meets the rest of the word.
+data Outcome { last: Glyph, count: ReplacementCount }
 
 // Where a pair's instruction is. The left glyph matters to an outcome only through its list, so
 // pairs with one slot have one outcome, and the check's work grows with the instructions and not
@@ -23,7 +23,7 @@ fn slot(by_pair: PairTable<Replacement>, pair: Pair) -> Slot {
 }
 
 type Outcomes = Map<Slot, Outcome>
-type Progress = settled(Outcome) | needs(Pair) | too_many_steps
+type Progress = settled(Outcome) | needs(Pair) | over_limit
 
 pub fn check(take by_pair: PairTable<Replacement>) -> Replacements {
   claim if succeeds { result.by_pair == old by_pair }
@@ -102,13 +102,13 @@ fn settle(by_pair: PairTable<Replacement>, edit known: Outcomes, start: Pair) {
         if depth_of.get(next) is some(depth) {
           proof loop_never_ends(by_pair, path[depth..])
           proof loop_is_stuck(by_pair, known, path[depth..])
-          fail Endless.cycle(steps_of(by_pair, known, path[depth..]))
+          fail Endless.cycle(trace_loop(by_pair, known, path[depth..]))
         }
 
         path.push(next)
       }
-      :too_many_steps => {
-        proof too_many_steps_are_real(by_pair, known, pair)
+      :over_limit => {
+        proof runaway_is_real(by_pair, known, pair)
         fail Endless.runaway(pair)
       }
     }
@@ -117,28 +117,28 @@ fn settle(by_pair: PairTable<Replacement>, edit known: Outcomes, start: Pair) {
 
 // Works out a pair's outcome from those of the pairs that its replacement makes, if they're known.
 fn progress(by_pair: PairTable<Replacement>, known: Outcomes, pair: Pair) -> Progress {
-  replacement = by_pair.find(pair) else return :settled(Outcome { last: pair.right, steps: 0 })
-  var last = replacement.glyph, steps = 1
+  replacement = by_pair.find(pair) else return :settled(Outcome { last: pair.right, count: 0 })
+  var last = replacement.glyph, count = 1
   if replacement.keep.keeps_left {
     next = Pair { left: pair.left, right: last }
     inner = outcome(by_pair, known, next) else return :needs(next)
     last = inner.last
-    steps += inner.steps
+    count += inner.count
   }
 
   if replacement.keep.keeps_right {
     next = Pair { left: last, right: pair.right }
     inner = outcome(by_pair, known, next) else return :needs(next)
     last = inner.last
-    steps += inner.steps
+    count += inner.count
   }
 
-  if steps > max_steps { :too_many_steps } else { :settled(Outcome { last, steps }) }
+  if count > max_replacements { :over_limit } else { :settled(Outcome { last, count }) }
 }
 
 fn outcome(by_pair: PairTable<Replacement>, known: Outcomes, pair: Pair) -> Outcome? {
   if by_pair.find(pair) is none {
-    Outcome { last: pair.right, steps: 0 }
+    Outcome { last: pair.right, count: 0 }
   } else {
     known.get(slot(by_pair, pair))
   }

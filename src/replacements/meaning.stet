@@ -87,7 +87,7 @@ pub spec fn ends_within(by_pair: PairTable<Replacement>, pair: Pair, count: Int)
 }
 
 pub spec fn all_end(by_pair: PairTable<Replacement>) -> Bool {
-  every pair: Pair { ends_within(by_pair, pair, max_steps) }
+  every pair: Pair { ends_within(by_pair, pair, max_replacements) }
 }
 
 // Whether `pair` is replaced, and that goes on until `next` is the pair to replace.
@@ -113,15 +113,15 @@ pub spec fn never_ends(by_pair: PairTable<Replacement>, pair: Pair) -> Bool {
 }
 
 // Whether the steps name every pair that's ever replaced, once one of them has been.
-pub spec fn names_all(by_pair: PairTable<Replacement>, steps: [LoopStep]) -> Bool {
+pub spec fn shows_all(by_pair: PairTable<Replacement>, steps: [LoopStep]) -> Bool {
   every step in steps {
     every later: Pair {
-      if leads_to(by_pair, step.pair, later) { is_named(steps, later) }
+      if leads_to(by_pair, step.pair, later) { is_shown(steps, later) }
     }
   }
 }
 
-spec fn is_named(steps: [LoopStep], pair: Pair) -> Bool {
+spec fn is_shown(steps: [LoopStep], pair: Pair) -> Bool {
   any step in steps { step.pair == pair or step.on_the_way.has(pair) }
 }
 
@@ -130,9 +130,10 @@ pub spec fn Endless.is_true_of(self, by_pair: PairTable<Replacement>) -> Bool {
     :cycle(steps) => {
       cycle = steps.map(step => step.pair)
       is_loop(by_pair, cycle)
-        and names_all(by_pair, steps)
+        and shows_all(by_pair, steps)
         and every pair in cycle { never_ends(by_pair, pair) }
     }
-    :runaway(pair) => not ends_within(by_pair, pair, max_steps) and not never_ends(by_pair, pair)
+    :runaway(pair) =>
+      not ends_within(by_pair, pair, max_replacements) and not never_ends(by_pair, pair)
   }
 }

@@ -6,31 +6,31 @@ part of replacements
 pub data LoopStep { pair: Pair, on_the_way: List<Pair> }
 
 // Goes round a loop. A pair that's met again makes nothing new, so the work grows with the pairs
-// that are named, and not with the replacements, of which each step may have a million.
-fn steps_of(by_pair: PairTable<Replacement>, known: Outcomes, cycle: [Pair]) -> List<LoopStep> {
+// that are shown, and not with the replacements, of which each step may have a million.
+fn trace_loop(by_pair: PairTable<Replacement>, known: Outcomes, cycle: [Pair]) -> List<LoopStep> {
   proved require are_consistent(by_pair, known), is_stuck(by_pair, known, cycle)
 
   claim result.map(step => step.pair) == cycle
-  claim names_all(by_pair, result)
+  claim shows_all(by_pair, result)
   claim terminates
 
-  var steps = List<LoopStep>(), named = Set.of(cycle)
+  var steps = List<LoopStep>(), shown = Set.of(cycle)
   for at, pair in cycle {
     invariant steps.map(step => step.pair) == cycle[..at]
-    invariant every one in named { cycle.has(one) or is_named(steps, one) }
-    invariant is_explored(by_pair, known, cycle, at, named, [])
+    invariant every one in shown { cycle.has(one) or is_shown(steps, one) }
+    invariant is_explored(by_pair, known, cycle, at, shown, [])
 
     var on_the_way = List<Pair>(), pending = pairs_made(by_pair, known, pair).reversed()
     while pending.pop() is some(met) {
-      invariant every one in named {
-        cycle.has(one) or is_named(steps, one) or on_the_way.has(one)
+      invariant every one in shown {
+        cycle.has(one) or is_shown(steps, one) or on_the_way.has(one)
       }
 
-      invariant is_explored(by_pair, known, cycle, at + 1, named, pending)
-      decreases ((1 << 56) - named.size, pending.size)
+      invariant is_explored(by_pair, known, cycle, at + 1, shown, pending)
+      decreases ((1 << 56) - shown.size, pending.size)
 
-      if by_pair.find(met) is none or named.has(met) { continue }
-      named.add(met)
+      if by_pair.find(met) is none or shown.has(met) { continue }
+      shown.add(met)
       on_the_way.push(met)
       pending.extend(pairs_made(by_pair, known, met).reversed())
     }
@@ -38,7 +38,7 @@ fn steps_of(by_pair: PairTable<Replacement>, known: Outcomes, cycle: [Pair]) -> 
     steps.push(LoopStep { pair, on_the_way })
   }
 
-  proof all_are_named(by_pair, known, cycle, named, steps)
+  proof all_are_shown(by_pair, known, cycle, shown, steps)
   steps
 }
 
