@@ -1,30 +1,24 @@
-// Turns a source into a font, and explains the rules that can't be part of one.
-import ./font { Font, Gap, spell }
+// Turns a source into a font, or explains why its replacements wouldn't end.
+import ./font { Font }
 import ./loops
 import ./metrics_file
-import ./names { Name }
-import ./pairs { Glyph, Pair, PairTable, Rule }
+import ./names
+import ./pairs { Glyph, Pair, PairTable }
 import ./replacements { Endless, Replacement }
-import ./source { Located, Source }
+import ./source { Source }
 import ./text_file { Mistake }
 import ./widths { Width }
 
 pub data Compiled { font: Font, largest_error: Int }
 
-// A line that can't be read is only reported if no line above it repeats a pair.
-pub fn read_source(file: [u8]) -> Source {
-  source.parse(file) catch unreadable {
-    _ = build_tables(unreadable.above)
-    fail unreadable.mistake
-  }
-}
-
 pub fn compile(written: Source) -> Compiled {
+  proved require not written.repeats_a_pair()
+
   // Each pair has just the replacement and the kern that were written for it.
   claim if succeeds {
     result.font.names == written.names
-      and result.font.replacements.by_pair.has_just(rules_in(written.replacements))
-      and result.font.kerns.has_just(rules_in(written.kerns))
+      and result.font.replacements.by_pair.has_just(written.replacements.rules)
+      and result.font.kerns.has_just(written.kerns.rules)
   }
 
   // The font is one that its file gives back.
@@ -32,13 +26,11 @@ pub fn compile(written: Source) -> Compiled {
     metrics_file.is_whole(result.font)
   }
 
-  // Rules are only refused if a pair is written twice, or one doesn't end in time.
+  // Rules are only refused if some pair doesn't end in time.
   claim if fails {
-    pairs.has_conflict(rules_in(written.replacements))
-      or pairs.has_conflict(rules_in(written.kerns))
-      or any by_pair: PairTable<Replacement> {
-        by_pair.has_just(rules_in(written.replacements)) and not replacements.all_end(by_pair)
-      }
+    any by_pair: PairTable<Replacement> {
+      by_pair.has_just(written.replacements.rules) and not replacements.all_end(by_pair)
+    }
   }
 
   // No width is further from what was written than the reported error, and one is that far.
@@ -76,33 +68,14 @@ pub fn compile(written: Source) -> Compiled {
     }
   }
 
-  (by_pair, kerns) = build_tables(written)
+  by_pair = pairs.build(written.names.size, written.replacements.rules)
   checked = replacements.check(by_pair) catch endless { fail explain(written, by_pair, endless) }
+  kerns = pairs.build(written.names.size, written.kerns.rules)
   fitted = widths.fit(written.widths, written.capacity else widths.max_capacity)
   largest_error = fitted.largest_error(written.widths)
   Compiled {
     font: Font { names: written.names, widths: fitted, replacements: checked, kerns },
     largest_error,
-  }
-}
-
-spec fn rules_in<A: Plain>(lines: [Located<A>]) -> [Rule<A>] { lines.map(located => located.rule) }
-
-// Fails at the earliest line that repeats a pair, whether in a replacement or in a kern.
-fn build_tables(written: Source) -> (PairTable<Replacement>, PairTable<Gap>) {
-  by_pair = build(written.names, written.replacements, "replacement") catch repeat {
-    _ = build(written.names, written.kerns.filter(kern => kern.line < repeat.line), "kern")
-    fail repeat
-  }
-
-  (by_pair, build(written.names, written.kerns, "kern"))
-}
-
-fn build<A: Key + Plain>(glyph_names: [Name], rules: [Located<A>], noun: Str) -> PairTable<A> {
-  pairs.build(glyph_names.size, rules.map(located => located.rule)) catch conflict {
-    pair = spell(glyph_names, [conflict.pair.left, conflict.pair.right])
-    message = "\"{pair}\" already has a {noun}, on line {rules[conflict.first].line}"
-    fail Mistake { line: rules[conflict.second].line, message }
   }
 }
 
@@ -123,14 +96,14 @@ fn lines_of(written: Source, wanted: [Pair]) -> Map<Pair, Int> {
   for pair in wanted { wanted_after.get_or_insert(pair.left, Set()).add(pair.right) }
 
   var lines = Map<Pair, Int>()
-  for located in written.replacements {
-    lefts = located.rule.lefts.filter(left => wanted_after.has(left))
+  for at, rule in written.replacements.rules {
+    lefts = rule.lefts.filter(left => wanted_after.has(left))
     if lefts.is_empty() { continue }
-    rights = Set.of(located.rule.rights)
+    rights = Set.of(rule.rights)
     for left in lefts {
       // This only goes through the smaller set, and either may be large.
       for right in rights.intersection(wanted_after[left]) {
-        lines[Pair { left, right }] = located.line
+        lines[Pair { left, right }] = written.replacements.lines[at]
       }
     }
   }

@@ -2,7 +2,7 @@ import tasks
 
 const glyphs = "glyph a 500\nglyph b 507\nglyph c 300\nglyph d 302\n"
 
-fn compiled(rules: Str) -> Compiled { compile(read_source("{glyphs}{rules}")) }
+fn compiled(rules: Str) -> Compiled { compile(source.parse("{glyphs}{rules}")) }
 
 test "the error grows as the width table shrinks" {
   errors = [4, 3, 2, 1].map(entries => compiled("width-table {entries}").largest_error)

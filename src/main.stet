@@ -12,6 +12,7 @@ import ./patterns
 import ./report
 import ./replacements { Across }
 import ./samples { Setter }
+import ./source
 import ./survey
 import ./text_file { Mistake }
 
@@ -106,7 +107,7 @@ fn compile_file(rules: cli.File, out: cli.File) -> Text {
     fail unusable("{out.text()}: the metrics file would overwrite the rules")
   }
 
-  written = compiler.read_source(io.read(rules.path())) catch Mistake(e) { fail located(rules, e) }
+  written = source.parse(io.read(rules.path())) catch Mistake(e) { fail located(rules, e) }
   compiled = compiler.compile(written) catch e { fail located(rules, e) }
   file = metrics_file.encode(compiled.font)
   io.save(out.path(), file)

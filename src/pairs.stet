@@ -35,9 +35,6 @@ pub spec fn is_ascending<A>(list: [Instruction<A>]) -> Bool {
   }
 }
 
-// Two rules, at these positions, are about the same pair. They're one rule if it repeats a glyph.
-pub data Conflict { pair: Pair, first: Size, second: Size }
-
 pub spec fn Rule.covers<A>(self, pair: Pair) -> Bool {
   @lefts.has(pair.left) and @rights.has(pair.right)
 }
@@ -56,38 +53,12 @@ pub spec fn PairTable.has_just<A: Key + Plain>(self, written: [Rule<A>]) -> Bool
     }
 }
 
-pub spec fn has_conflict<A>(rules: [Rule<A>]) -> Bool {
-  any conflict: Conflict { conflict.is_in(rules) }
-}
-
-// Whether the pair really is written twice.
-pub spec fn Conflict.is_in<A>(self, rules: [Rule<A>]) -> Bool {
-  @first <= @second < rules.size
-    and rules[@first].covers(@pair)
-    and rules[@second].covers(@pair)
-    and (@first < @second
-      or has_twice(rules[@first].lefts, @pair.left)
-      or has_twice(rules[@first].rights, @pair.right))
-}
-
-spec fn has_twice(items: [Size], item: Size) -> Bool {
-  any j in 0..items.size {
-    items[j] == item and any i in 0..j { items[i] == item }
-  }
-}
-
 // Glyphs that end up with the same instructions share a list, however their rules were written.
-// If there are conflicts, it fails with one whose second rule is the earliest.
 pub fn build<A: Key + Plain>(glyph_count: Size, rules: [Rule<A>]) -> PairTable<A> {
-  claim if succeeds {
-    result.list_of.size == glyph_count and result.has_just(rules)
-  }
+  proved require not has_conflict(rules)
 
-  claim if succeeds {
-    every list in result.lists { is_from(list, rules) }
-  }
-
-  claim if fails conflict { conflict.is_in(rules) }
+  claim result.list_of.size == glyph_count and result.has_just(rules)
+  claim every list in result.lists { is_from(list, rules) }
 
   rules_of = rules_by_left(glyph_count, rules)
 
@@ -109,39 +80,13 @@ pub fn build<A: Key + Plain>(glyph_count: Size, rules: [Rule<A>]) -> PairTable<A
 
     list = by_rules.get_or_insert_by(positions, () => {
       next = by_instructions.size
-      instructions = instructions_from(rules, positions, left) catch conflict {
-        fail earliest_conflict(rules, rules_of, conflict)
-      }
-
-      by_instructions.get_or_insert(instructions, next)
+      by_instructions.get_or_insert(instructions_from(rules, positions), next)
     })
 
     list_of.push(list)
   }
 
   PairTable { lists: by_instructions.keys(), list_of }
-}
-
-// A glyph's rules are read in order, so its first conflict is its earliest. But another glyph may
-// have one that's earlier than `found`.
-fn earliest_conflict<A: Key + Plain>(
-  rules: [Rule<A>],
-  rules_of: [List<Size>],
-  found: Conflict,
-) -> Conflict {
-  proved require found.is_in(rules)
-  proved require every left, positions in rules_of { are_rules_of(positions, rules, left) }
-
-  claim result.is_in(rules)
-
-  var earliest = found, tried = Set<List<Size>>()
-  for left, positions in rules_of {
-    earlier = positions[..positions.partition_point(position => position < earliest.second)]
-    if not tried.add(earlier) { continue }
-    _ = instructions_from(rules, earlier, left) catch conflict { earliest = conflict }
-  }
-
-  earliest
 }
 
 // Returns, for each glyph, the positions of the rules that have it on their left.
@@ -221,48 +166,19 @@ spec fn is_list_for<A: Key + Plain>(
     }
 }
 
-fn instructions_from<A: Key + Plain>(
-  rules: [Rule<A>],
-  positions: [Size],
-  left: Glyph,
-) -> List<Instruction<A>> {
-  proved require are_rules_of(positions, rules, left)
+fn instructions_from<A: Key + Plain>(rules: [Rule<A>], positions: [Size]) -> List<Instruction<A>> {
+  proved require have_different_rights(rules, positions)
 
-  claim if succeeds {
-    is_ascending(result) and is_list_for(result, rules, positions)
+  claim is_ascending(result) and is_list_for(result, rules, positions)
+
+  var list = List<Instruction<A>>()
+  for position in positions {
+    rule = rules[position]
+    for right in rule.rights { list.push(Instruction { right, action: rule.action }) }
   }
 
-  claim if fails conflict { conflict.is_in(rules) }
-
-  var rule_for = Map<Glyph, Size>()
-  for done, position in positions {
-    invariant every right, rule in rule_for {
-      positions[..done].has(rule) and rules[rule].rights.has(right)
-    }
-
-    for at, right in rules[position].rights {
-      invariant every glyph, rule in rule_for {
-        (positions[..done].has(rule) and rules[rule].rights.has(glyph))
-          or (rule == position and rules[position].rights[..at].has(glyph))
-      }
-
-      invariant every rule in positions[..done] {
-        every glyph in rules[rule].rights { rule_for.get(glyph) == rule }
-      }
-
-      invariant every glyph in rules[position].rights[..at] { rule_for.get(glyph) == position }
-
-      if rule_for.get(right) is some(first) {
-        fail Conflict { pair: Pair { left, right }, first, second: position }
-      }
-
-      rule_for[right] = position
-    }
-  }
-
-  rule_for
-    .map((right, position) => Instruction { right, action: rules[position].action })
-    .sorted_by(instruction => instruction.right)
+  list.sort_by(instruction => instruction.right)
+  list
 }
 
 pub fn PairTable.find<A: Plain>(self, pair: Pair) -> A? {
@@ -297,4 +213,82 @@ pub fn PairTable.rules<A: Key + Plain>(self) -> List<Rule<A>> {
   }
 
   rules
+}
+
+// ## Pairs that are written twice
+
+// Two rules, at these positions, are about the same pair. They're one rule if it repeats a glyph.
+pub data Conflict { pair: Pair, first: Size, second: Size }
+
+// Returns a conflict whose second rule is the earliest.
+pub fn earliest_conflict<A>(glyph_count: Size, rules: [Rule<A>]) -> Conflict? {
+  claim if result is some(conflict) { conflict.is_in(rules) } else { not has_conflict(rules) }
+
+  rules_of = rules_by_left(glyph_count, rules)
+  var earliest: Conflict? = none, checked = Set<List<Size>>()
+  var last_seen: List<Sighting?> = List.filled(glyph_count, none)
+  for left, positions in rules_of {
+    end = earliest?.second else rules.size
+    earlier = positions[..positions.partition_point(position => position < end)]
+
+    // The glyphs of a large group have the same rules, which only need to be checked once.
+    if not checked.add(earlier) { continue }
+    earliest = first_conflict(rules, earlier, left, edit last_seen) else earliest
+  }
+
+  earliest
+}
+
+// A glyph was seen on the right of `left`, in the rule at `position`.
+data Sighting { left: Glyph, position: Size }
+
+// Goes through one glyph's rules in order. `last_seen` is kept from glyph to glyph, so that the
+// work grows with these rules, and not with the font.
+fn first_conflict<A>(
+  rules: [Rule<A>],
+  positions: [Size],
+  left: Glyph,
+  edit last_seen: List<Sighting?>,
+) -> Conflict? {
+  for position in positions {
+    for right in rules[position].rights {
+      if last_seen[right] is some(seen) and seen.left == left {
+        return Conflict { pair: Pair { left, right }, first: seen.position, second: position }
+      }
+
+      last_seen[right] = Sighting { left, position }
+    }
+  }
+
+  none
+}
+
+pub spec fn has_conflict<A>(rules: [Rule<A>]) -> Bool {
+  any conflict: Conflict { conflict.is_in(rules) }
+}
+
+// Whether the pair really is written twice.
+pub spec fn Conflict.is_in<A>(self, rules: [Rule<A>]) -> Bool {
+  @first <= @second < rules.size
+    and rules[@first].covers(@pair)
+    and rules[@second].covers(@pair)
+    and (@first < @second
+      or has_twice(rules[@first].lefts, @pair.left)
+      or has_twice(rules[@first].rights, @pair.right))
+}
+
+spec fn has_twice(items: [Size], item: Size) -> Bool {
+  any j in 0..items.size {
+    items[j] == item and any i in 0..j { items[i] == item }
+  }
+}
+
+// Whether no glyph comes twice on the right of the rules at these positions.
+spec fn have_different_rights<A>(rules: [Rule<A>], positions: [Size]) -> Bool {
+  every done, position in positions {
+    position < rules.size and every at, right in rules[position].rights {
+      not rules[position].rights[..at].has(right)
+        and every earlier in positions[..done] { not rules[earlier].rights.has(right) }
+    }
+  }
 }

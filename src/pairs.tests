@@ -11,11 +11,9 @@ test "glyphs with the same instructions share a list, in whatever order they wer
 }
 
 test "a pair can't have two rules" {
-  expect build(3, [rule([0, 1], [2], 7), rule([2], [2], 7), rule([1], [0, 2], 7)]) fails Conflict {
-    pair: Pair { left: 1, right: 2 },
-    first: 0,
-    second: 2,
-  }
+  rules = [rule([0, 1], [2], 7), rule([2], [2], 7), rule([1], [0, 2], 7)]
+  expect earliest_conflict(3, rules)
+    == Conflict { pair: Pair { left: 1, right: 2 }, first: 0, second: 2 }
 }
 
 type FewGlyphs = Int where 0 <= it < 4
@@ -33,10 +31,8 @@ test "each pair gets just the action that was written for it" (drawn: List<Drawn
     rights = glyphs.filter(glyph => one.rights.any(right => right == glyph))
     overlaps = lefts.any(left => rights.any(right => actions_written(rules, left, right).size > 0))
     rules.push(rule(lefts, rights, if one.is_wide { 9 } else { 7 }))
-    if overlaps {
-      expect build(4, rules) fails Conflict { .. }
-      _ = rules.pop()
-    }
+    expect (earliest_conflict(4, rules) is not none) == overlaps
+    if overlaps { _ = rules.pop() }
   }
 
   built = build(4, rules)

@@ -1,5 +1,5 @@
 // Reads the text that a typesetter writes. README.md describes it.
-import ./font { Gap }
+import ./font { Gap, spell }
 import ./names { Name }
 import ./pairs { Glyph, Rule }
 import ./replacements { Keep, Replacement }
@@ -10,29 +10,74 @@ pub data Source {
   capacity: Capacity? = none,
   names: List<Name> = [],
   widths: List<Width> = [],
-  replacements: List<Located<Replacement>> = [],
-  kerns: List<Located<Gap>> = [],
+  replacements: WrittenRules<Replacement> = WrittenRules {},
+  kerns: WrittenRules<Gap> = WrittenRules {},
+}
+
+// The rules of one kind, from the top of a source down, and the number of each one's line.
+pub data WrittenRules<A> { rules: List<Rule<A>> = [], lines: List<Int> = [] }
+  where lines.size == rules.size
+
+fn WrittenRules.add<A>(edit self, line: Int, take rule: Rule<A>) {
+  @rules.push(rule)
+  @lines.push(line)
 }
 
 // Whether each glyph is declared once, with a width, and the rules bring in no others.
 pub spec fn Source.is_whole(self) -> Bool {
   @widths.size == @names.size
     and (every at, name in @names { not @names[..at].has(name) })
-    and (every located in @replacements {
-      located.rule.action.glyph < @names.size and located.is_within(@names.size)
+    and (every rule in @replacements.rules {
+      rule.action.glyph < @names.size and is_within(rule, @names.size)
     })
-    and every located in @kerns { located.is_within(@names.size) }
+    and every rule in @kerns.rules { is_within(rule, @names.size) }
 }
 
-spec fn Located.is_within<A>(self, glyph_count: Int) -> Bool {
-  (every left in @rule.lefts { left < glyph_count })
-    and every right in @rule.rights { right < glyph_count }
+spec fn is_within<A>(rule: Rule<A>, glyph_count: Int) -> Bool {
+  (every left in rule.lefts { left < glyph_count })
+    and every right in rule.rights { right < glyph_count }
 }
 
-pub data Located<A> { line: Int, rule: Rule<A> }
+pub spec fn Source.repeats_a_pair(self) -> Bool {
+  pairs.has_conflict(@replacements.rules) or pairs.has_conflict(@kerns.rules)
+}
 
-// The first line that can't be read, and what the lines above it say.
-pub data Unreadable { mistake: Mistake, above: Source }
+// Reads a source, or fails with its earliest mistake.
+//
+// A mistake is a line that can't be read, or that gives a pair a second replacement or a second
+// kern. These are looked for in turn, each only above any mistake that's been found already, so the
+// last to be found is the earliest. Loops are left to the compiler, and so come after any mistake.
+pub fn parse(file: [u8]) -> Source {
+  claim if succeeds { result.is_whole() and not result.repeats_a_pair() }
+  claim if fails {
+    read_lines(file).1 is not none or read_lines(file).0.repeats_a_pair()
+  }
+
+  (written, unreadable) = read_lines(file)
+  var earliest = unreadable
+  earliest = written.replacements.repeat_above(earliest, written.names, "replacement") else earliest
+  earliest = written.kerns.repeat_above(earliest, written.names, "kern") else earliest
+  if earliest is some(mistake) { fail mistake }
+  written
+}
+
+// Finds the first line that repeats a pair, above the `known` mistake if there is one.
+fn WrittenRules.repeat_above<A>(self, known: Mistake?, glyph_names: [Name], noun: Str) -> Mistake? {
+  claim if known is none { (result is not none) == pairs.has_conflict(@rules) }
+
+  above = if known is some(mistake) {
+    @rules[..@lines.partition_point(line => line < mistake.line)]
+  } else {
+    @rules[..]
+  }
+
+  conflict = try pairs.earliest_conflict(glyph_names.size, above)
+  pair = spell(glyph_names, [conflict.pair.left, conflict.pair.right])
+  message = "\"{pair}\" already has a {noun}, on line {@lines[conflict.first]}"
+  Mistake { line: @lines[conflict.second], message }
+}
+
+// ## Statements
 
 type Reader { line: Int = 0, glyph_of: Map<Name, Glyph> = Map(), source: Source = Source {} }
 
@@ -42,8 +87,9 @@ spec fn Reader.is_whole(self) -> Bool {
     and every name in @source.names { @glyph_of.has(name) }
 }
 
-pub fn parse(file: [u8]) -> Source {
-  claim if succeeds { result.is_whole() }
+// Returns what the lines say, down to the first that can't be read, and what's wrong with that one.
+fn read_lines(file: [u8]) -> (Source, Mistake?) {
+  claim if result.1 is none { result.0.is_whole() }
 
   var reader = Reader {}
   text_file.each_statement(file, (line, words) => {
@@ -52,10 +98,10 @@ pub fn parse(file: [u8]) -> Source {
     reader.line = line
     reader.read_statement(words)
   }) catch mistake {
-    fail Unreadable { mistake, above: reader.source }
+    return (reader.source, mistake)
   }
 
-  reader.source
+  (reader.source, none)
 }
 
 fn Reader.read_statement(edit self, words: [Str]) {
@@ -97,7 +143,10 @@ fn Reader.read_replacement(edit self, words: [Str]) {
     else => fail @mistake(usage)
   }
 
-  @source.replacements.push(@rule(lefts, rights, Replacement { glyph: @glyph(rest[0]), keep }))
+  @source.replacements.add(@line, @rule(lefts, rights, Replacement {
+    glyph: @glyph(rest[0]),
+    keep,
+  }))
 }
 
 fn Reader.read_kern(edit self, words: [Str]) {
@@ -106,7 +155,7 @@ fn Reader.read_kern(edit self, words: [Str]) {
   some((lefts, rights, [units])) =
     split_rule(words, "by") else fail @mistake("expected: kern LEFT... and RIGHT... by UNITS")
   gap = i32(@number(units, "a kern", i32.min_value(), i32.max_value()))
-  @source.kerns.push(@rule(lefts, rights, gap))
+  @source.kerns.add(@line, @rule(lefts, rights, gap))
 }
 
 // Splits "LEFT... and RIGHT... `ending` REST..." into its three lists.
@@ -117,16 +166,14 @@ fn split_rule(words: [Str], ending: Str) -> ([Str], [Str], [Str])? {
   (words[..middle], words[middle + 1..end], words[end + 1..])
 }
 
-fn Reader.rule<A: Plain>(self, lefts: [Str], rights: [Str], action: A) -> Located<A> {
-  claim if succeeds and @is_whole() { result.is_within(@source.names.size) }
+fn Reader.rule<A: Plain>(self, lefts: [Str], rights: [Str], action: A) -> Rule<A> {
+  claim if succeeds and @is_whole() { is_within(result, @source.names.size) }
 
-  rule = Rule {
+  Rule {
     lefts: lefts.map(left => @glyph(left)),
     rights: rights.map(right => @glyph(right)),
     action,
   }
-
-  Located { line: @line, rule }
 }
 
 fn Reader.glyph(self, spelling: Str) -> Glyph {

@@ -15,8 +15,8 @@ test "every kind of line is read" {
     capacity: 16,
     names: [:letter('f'), :letter(','), :shape("f.end")],
     widths: [306, 278, 320],
-    replacements: [Located { line: 7, rule: replacement }],
-    kerns: [Located { line: 8, rule: Rule { lefts: [0, 2], rights: [1], action: -20 } }],
+    replacements: WrittenRules { rules: [replacement], lines: [7] },
+    kerns: WrittenRules { rules: [Rule { lefts: [0, 2], rights: [1], action: -20 }], lines: [8] },
   }
 }
 
@@ -47,13 +47,9 @@ table Wrong    | line: Str                            | message: Str {
   huge_kern    | "kern f and f by -2147483649"        | "a kern is a whole number"
 }
 
-fn read_or_mistake(file: [u8]) -> Source {
-  parse(file) catch unreadable { fail unreadable.mistake }
-}
-
 test "a mistake is reported with its line" {
   wrong = each(Wrong.all)
-  _ = read_or_mistake("glyph f 306\n\n{wrong.line}") catch mistake {
+  _ = parse("glyph f 306\n\n{wrong.line}") catch mistake {
     expect mistake.line == 3 and mistake.message.starts_with(wrong.message)
     return
   }
@@ -62,19 +58,19 @@ test "a mistake is reported with its line" {
 }
 
 test "the table's size is only given once" {
-  expect read_or_mistake("width-table 4\nwidth-table 4") fails Mistake { line: 2, .. }
+  expect parse("width-table 4\nwidth-table 4") fails Mistake { line: 2, .. }
 }
 
 test "a letter saved as Latin-1 is reported with its line" {
   latin_1: List<u8> = [0xe9]
-  expect read_or_mistake(concat(["glyph e 444\nglyph ", latin_1, " 444"])) fails Mistake {
+  expect parse(concat(["glyph e 444\nglyph ", latin_1, " 444"])) fails Mistake {
     line: 2,
     message: "this line isn't UTF-8 text",
   }
 }
 
 test "a source whose lines end with CR isn't taken for one long comment" {
-  expect read_or_mistake(sample.replace("\n", "\r")) fails Mistake {
+  expect parse(sample.replace("\n", "\r")) fails Mistake {
     line: 1,
     message: "a line has to end with LF or CR LF, but found U+000D",
   }
