@@ -63,7 +63,7 @@ pub fn build<A: Key + Plain>(glyph_count: Size, rules: [Rule<A>]) -> PairTable<A
   rules_of = rules_by_left(glyph_count, rules)
 
   // Remembering each set of rules saves working out a large group's list for each of its glyphs.
-  var by_rules = Map<List<Size>, Size>(), by_instructions = Map<List<Instruction<A>>, Size>()
+  var by_rules = Map<[Size], Size>(), by_instructions = Map<List<Instruction<A>>, Size>()
   var list_of = List<Size>()
   for left, positions in rules_of {
     invariant every at, entry in by_instructions.entry_list() {
@@ -224,8 +224,9 @@ pub data Conflict { pair: Pair, first: Size, second: Size }
 pub fn earliest_conflict<A>(glyph_count: Size, rules: [Rule<A>]) -> Conflict? {
   claim if result is some(conflict) { conflict.is_in(rules) } else { not has_conflict(rules) }
 
+  if rules.is_empty() { return none }
   rules_of = rules_by_left(glyph_count, rules)
-  var earliest: Conflict? = none, checked = Set<List<Size>>()
+  var earliest: Conflict? = none, checked = Set<[Size]>()
   var last_seen: List<Sighting?> = List.filled(glyph_count, none)
   for left, positions in rules_of {
     end = earliest?.second else rules.size
