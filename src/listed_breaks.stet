@@ -7,6 +7,7 @@ import ./spelling { Parts, chars_of, joined, letter_of }
 
 pub fn with_listed_breaks(face: Font, list: BreakList, typed: Parts) -> Parts {
   claim is_broken_as_listed(result, typed, face, list.written)
+  claim result.is_empty() == typed.is_empty()
 
   word = typed.flat_map(part => part).map(glyph => letter_of(face, glyph))
   prove word == chars_of(joined(typed), face)
@@ -17,7 +18,7 @@ pub fn with_listed_breaks(face: Font, list: BreakList, typed: Parts) -> Parts {
 fn add_breaks(typed: Parts, wanted: [Bool]) -> Parts {
   proved require wanted.size == joined(typed).size, wanted.first() != true
 
-  claim joined(result) == joined(typed)
+  claim joined(result) == joined(typed) and result.is_empty() == typed.is_empty()
   claim every place in 0..=wanted.size {
     breaks_at(result, place) == max(breaks_at(typed, place), Int(wanted.get(place) == true))
   }

@@ -1,5 +1,6 @@
 // What happens to each pair of glyphs, kept as instruction lists that glyphs can share. A font has
 // one such table whose actions are replacements, and one whose actions are gaps.
+part proofs/pairs
 
 // A glyph's position in its font.
 pub type Glyph = Size
@@ -78,6 +79,7 @@ pub fn build<A: Key + Plain>(glyph_count: Size, rules: [Rule<A>]) -> PairTable<A
     invariant list_of.size == left
       and every glyph in 0..left { by_rules.get(rules_of[glyph]) == list_of[glyph] }
 
+    proof rights_differ(rules, positions, left)
     list = by_rules.get_or_insert_by(positions, () => {
       next = by_instructions.size
       by_instructions.get_or_insert(instructions_from(rules, positions), next)
@@ -97,6 +99,8 @@ fn rules_by_left<A>(glyph_count: Size, rules: [Rule<A>]) -> List<List<Size>> {
     every left in rule.lefts { left < glyph_count and result[left].has(position) }
   }
 
+  claim every position, rule in rules { has_repeats_of(result, position, rule.lefts) }
+
   var rules_of = List.filled(glyph_count, List<Size>())
   for position, rule in rules {
     invariant every glyph, positions in rules_of {
@@ -105,6 +109,10 @@ fn rules_by_left<A>(glyph_count: Size, rules: [Rule<A>]) -> List<List<Size>> {
 
     invariant every earlier in 0..position {
       every left in rules[earlier].lefts { left < glyph_count and rules_of[left].has(earlier) }
+    }
+
+    invariant every earlier in 0..position {
+      has_repeats_of(rules_of, earlier, rules[earlier].lefts)
     }
 
     for at, left in rule.lefts {
@@ -121,6 +129,12 @@ fn rules_by_left<A>(glyph_count: Size, rules: [Rule<A>]) -> List<List<Size>> {
       invariant every glyph in rule.lefts[..at] {
         glyph < glyph_count and rules_of[glyph].has(position)
       }
+
+      invariant every earlier in 0..position {
+        has_repeats_of(rules_of, earlier, rules[earlier].lefts)
+      }
+
+      invariant has_repeats_of(rules_of, position, rule.lefts[..at])
 
       rules_of[left].push(position)
     }
@@ -172,9 +186,20 @@ fn instructions_from<A: Key + Plain>(rules: [Rule<A>], positions: [Size]) -> Lis
   claim is_ascending(result) and is_list_for(result, rules, positions)
 
   var list = List<Instruction<A>>()
-  for position in positions {
+  for done, position in positions {
+    invariant is_list_for(list, rules, positions[..done])
+    invariant every j in 0..list.size {
+      every i in 0..j { list[i].right != list[j].right }
+    }
+
     rule = rules[position]
-    for right in rule.rights { list.push(Instruction { right, action: rule.action }) }
+    spec before = list
+    for at, right in rule.rights {
+      invariant list
+        == before + rule.rights[..at].map(one => Instruction { right: one, action: rule.action })
+
+      list.push(Instruction { right, action: rule.action })
+    }
   }
 
   list.sort_by(instruction => instruction.right)
@@ -229,6 +254,17 @@ pub fn earliest_conflict<A>(glyph_count: Size, rules: [Rule<A>]) -> Conflict? {
   var earliest: Conflict? = none, checked = Set<[Size]>()
   var last_seen: List<Sighting?> = List.filled(glyph_count, none)
   for left, positions in rules_of {
+    invariant every entry in last_seen {
+      if entry is some(seen) { seen.left < left }
+    }
+
+    invariant if earliest is some(conflict) {
+      conflict.is_in(rules)
+    } else {
+      (every done in rules_of[..left] { have_different_rights(rules, done) })
+        and every done in checked { have_different_rights(rules, done) }
+    }
+
     end = earliest?.second else rules.size
     earlier = positions[..positions.partition_point(position => position < end)]
 
@@ -251,8 +287,31 @@ fn first_conflict<A>(
   left: Glyph,
   edit last_seen: List<Sighting?>,
 ) -> Conflict? {
-  for position in positions {
-    for right in rules[position].rights {
+  proved require are_rules_of(positions, rules, left)
+  proved require every entry in last_seen {
+    if entry is some(seen) { seen.left < left }
+  }
+
+  claim if result is some(conflict) {
+    conflict.is_in(rules)
+  } else {
+    have_different_rights(rules, positions)
+  }
+
+  claim every entry in last_seen {
+    if entry is some(seen) { seen.left <= left }
+  }
+
+  for done, position in positions {
+    invariant have_different_rights(rules, positions[..done])
+    invariant has_seen(last_seen, left, rules, positions[..done], 0, [])
+
+    for at, right in rules[position].rights {
+      spec rights = rules[position].rights[..at]
+
+      invariant has_seen(last_seen, left, rules, positions[..done], position, rights)
+      invariant are_new(rights, rules, positions[..done])
+
       if last_seen[right] is some(seen) and seen.left == left {
         return Conflict { pair: Pair { left, right }, first: seen.position, second: position }
       }
@@ -281,15 +340,5 @@ pub spec fn Conflict.is_in<A>(self, rules: [Rule<A>]) -> Bool {
 spec fn has_twice(items: [Size], item: Size) -> Bool {
   any j in 0..items.size {
     items[j] == item and any i in 0..j { items[i] == item }
-  }
-}
-
-// Whether no glyph comes twice on the right of the rules at these positions.
-spec fn have_different_rights<A>(rules: [Rule<A>], positions: [Size]) -> Bool {
-  every done, position in positions {
-    position < rules.size and every at, right in rules[position].rights {
-      not rules[position].rights[..at].has(right)
-        and every earlier in positions[..done] { not rules[earlier].rights.has(right) }
-    }
   }
 }

@@ -37,7 +37,7 @@ pub fn split(word: Str, letters: Map<Char, Glyph>) -> Parts {
   claim succeeds == (parts_in(word.chars.remaining(), letters, []) is not none)
   claim if succeeds { parts_in(word.chars.remaining(), letters, []) == result }
   claim if succeeds {
-    every part in result {
+    result.size > 0 and every part in result {
       every glyph in part {
         any _, known in letters { known == glyph }
       }
