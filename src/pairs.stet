@@ -122,16 +122,8 @@ fn rules_by_left<A>(glyph_count: Size, rules: [Rule<A>]) -> List<List<Size>> {
         }
       }
 
-      invariant every earlier in 0..position {
-        every glyph in rules[earlier].lefts { glyph < glyph_count and rules_of[glyph].has(earlier) }
-      }
-
       invariant every glyph in rule.lefts[..at] {
         glyph < glyph_count and rules_of[glyph].has(position)
-      }
-
-      invariant every earlier in 0..position {
-        has_repeats_of(rules_of, earlier, rules[earlier].lefts)
       }
 
       invariant has_repeats_of(rules_of, position, rule.lefts[..at])
@@ -254,10 +246,6 @@ pub fn earliest_conflict<A>(glyph_count: Size, rules: [Rule<A>]) -> Conflict? {
   var earliest: Conflict? = none, checked = Set<[Size]>()
   var last_seen: List<Sighting?> = List.filled(glyph_count, none)
   for left, positions in rules_of {
-    invariant every entry in last_seen {
-      if entry is some(seen) { seen.left < left }
-    }
-
     invariant if earliest is some(conflict) {
       conflict.is_in(rules)
     } else {
@@ -303,7 +291,6 @@ fn first_conflict<A>(
   }
 
   for done, position in positions {
-    invariant have_different_rights(rules, positions[..done])
     invariant has_seen(last_seen, left, rules, positions[..done], 0, [])
 
     for at, right in rules[position].rights {

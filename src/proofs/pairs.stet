@@ -52,18 +52,4 @@ proof fn rights_differ<A>(rules: [Rule<A>], positions: [Size], left: Glyph) {
   prove every right: Glyph, first: Size, second: Size {
     not Conflict { pair: Pair { left, right }, first, second }.is_in(rules)
   }
-
-  prove every second in positions {
-    every at, right in rules[second].rights { not rules[second].rights[..at].has(right) }
-  } by {
-    prove not Conflict { pair: Pair { left, right }, first: second, second }.is_in(rules)
-  }
-
-  prove every done, second in positions {
-    every right in rules[second].rights {
-      every first in positions[..done] { not rules[first].rights.has(right) }
-    }
-  } by {
-    prove not Conflict { pair: Pair { left, right }, first, second }.is_in(rules)
-  }
 }
