@@ -11,8 +11,8 @@ const reserved: List<Text> = ["and", "with", "by"]
 
 // Reads one character, a code point such as U+0020, or a longer name such as f_f_i or a.swash.
 pub fn parse(word: Str) -> Name? {
-  chars = word.char_list()
-  if chars is [only] { return :letter(only) }
+  first = try word.chars.first()
+  if first.utf8_size() == word.size { return :letter(first) }
   if word.strip_prefix("U+") is some(digits) {
     if not 4 <= digits.size <= 6 { return none }
     code = try u32.of(try digits.parse_digits(16))
@@ -20,8 +20,8 @@ pub fn parse(word: Str) -> Name? {
   }
 
   // Combining accents are left out, or a decomposed é would pass for a letter and never match one.
-  is_shape = chars.all(c => unicode.is_letter(c) or c is '0'..='9' | '.' | '_' | '-')
-  if chars.is_empty() or not is_shape or reserved.has(word) { return none }
+  is_shape = word.chars.all(c => unicode.is_letter(c) or c is '0'..='9' | '.' | '_' | '-')
+  if not is_shape or reserved.has(word) { return none }
   :shape(word)
 }
 
