@@ -33,9 +33,9 @@
   reported, and only when no line has a mistake.
 
 ### Metrics files
-- Widths that share an entry get the middle of their range, rounded down. Merging starts at the
-  narrowest, and stops once the rest fit, even partway through a run of close widths. A width
-  that's nearer to the next entry then shares that one. A width of 0 may be merged like any other.
+- The middle of the widths that share an entry is rounded down. Merging starts at the narrowest, and
+  stops once the rest fit, even partway through a run of close widths. A width that's nearer to the
+  next entry then shares that one. A width of 0 may be merged like any other.
 - An instruction list has no limit on its length, and only whole lists are shared.
 - `compile` replaces an existing output, unless that is its own source. If the output is standard
   output, as with `-o /dev/stdout`, the report goes to standard error.

@@ -1,39 +1,56 @@
 # ligc
 
-Compiles letter widths, ligatures and spacing rules into a small binary metrics file
-([FORMAT.md](FORMAT.md)), sets sample words from that file, surveys a manuscript's ligatures, and
-decompiles the file for editing.
+`ligc` is a command for typesetters who tune how a font's letters combine. It compiles their rules
+into a small binary *metrics file* ([FORMAT.md](FORMAT.md)). From that file it can *set* a word,
+which means working out the word's shapes and widths. It can also list the words of a manuscript in
+which letters might join, and turn the file back into rules.
 
-Build it with `stet release -o out/ligc`. Then:
+- A *glyph* is a letter, or any other shape that the font has.
+- A *ligature* is one shape that takes the place of two, as when f and l join into fl.
+- A *kern* widens or narrows the gap between two shapes.
+- A *break* is a boundary inside a word, written `|`, across which no ligature forms. The German
+  compound `Auf|lage` has one, so that its f and l stay apart.
 
-    $ out/ligc compile examples/press.lig -o press.lgm
-    30 glyphs in 283 bytes
-    replacements: 10 pairs, as 9 instructions in 4 lists
-    kerns: 35 pairs, as 15 instructions in 3 lists
-    widths: 17 different, in 16 of 16 table entries
-    largest width error: 2 font units
-      i  278  ->  279
-      j  281  ->  279
-      l  278  ->  279
-      t  278  ->  279
-    $ out/ligc set press.lgm office 'Auf|lage'
-    office: o ffi c e = 2216
+## A first example
+
+Build the command with `stet release -o out/ligc`. Then compile a few rules, and set a word with and
+without a break:
+
+    $ cat examples/first.lig
+    glyph f 333
+    glyph l 278
+    glyph y 500
+    glyph fl 556
+    replace f and l with fl
+    kern f and l by 25
+    $ out/ligc compile examples/first.lig -o first.lgm
+    4 glyphs in 52 bytes
+    replacements: 1 pair, as 1 instruction in 1 list
+    kerns: 1 pair, as 1 instruction in 1 list
+    widths: 4 different, in 4 of 256 table entries
+    largest width error: 0 font units
+    $ out/ligc set first.lgm fly 'f|ly'
+    fly: fl y = 1056
       shape  width  gap
-      o        500
-      ffi      828
-      c        444
-      e        444
+      fl       556
+      y        500
 
-    Auf|lage: A u f l a g e = 3250
+    f|ly: f l y = 1136
       shape  width  gap
-      A        722
-      u        503
       f        333  +25
-      l        279
-      a        444
-      g        500
-      e        444
-    $ out/ligc decompile press.lgm > edited.lig
+      l        278
+      y        500
+
+The first line for each word has its shapes and their total width, in font units.
+
+## Commands
+
+| Command | What it does |
+|-|-|
+| `ligc compile RULES -o METRICS` | Writes a metrics file, and reports any widths that had to change |
+| `ligc set METRICS WORD...` | Prints each word's shapes, widths and gaps |
+| `ligc survey METRICS TEXT` | Lists the words of a manuscript in which a ligature could form |
+| `ligc decompile METRICS` | Prints the file as rules that you can edit |
 
 In a word, `|` marks a break, and `\|` and `\\` are the letters `|` and `\`. Put `--` before words
 that begin with a hyphen. The exit code is 1 if the rules, the metrics file, a shape's name, a list,
@@ -43,8 +60,9 @@ says that they would compile to different bytes, and exits with 1.
 
 ## Writing rules
 
-A source is UTF-8 text, with one statement on each line. `//` begins a comment, and measurements are
-whole font units. [examples/press.lig](examples/press.lig) has every kind of statement.
+A file of rules is called a *source*. It is UTF-8 text, with one statement on each line. `//` begins a
+comment, and measurements are whole font units. [examples/press.lig](examples/press.lig) has every
+kind of statement.
 
 | Statement | Meaning |
 |-|-|
@@ -62,23 +80,58 @@ A name of one character is a letter that words can use. It can also be written b
 
 Replacements are made from left to right. After each one, reading resumes at the first glyph of its
 result and no further back, so build `ffi` from `ff and i`, and not from `f and fi`. Kerns then apply
-between the finished shapes. Rules that would never finish are rejected:
+between the finished shapes.
 
-    ligc: loop.lig:4: "f i" would be replaced forever:
+### Shared widths
+
+If a font has more different widths than its table has entries, close widths share an entry.
+`compile` then reports the largest error, and each width that changed:
+
+    $ out/ligc compile examples/press.lig -o press.lgm
+    30 glyphs in 283 bytes
+    replacements: 10 pairs, as 9 instructions in 4 lists
+    kerns: 35 pairs, as 15 instructions in 3 lists
+    widths: 17 different, in 16 of 16 table entries
+    largest width error: 2 font units
+      i  278  ->  279
+      j  281  ->  279
+      l  278  ->  279
+      t  278  ->  279
+
+### Loops
+
+Rules that would replace a pair forever are rejected, and the loop is shown:
+
+    $ cat examples/loop.lig
+    glyph f 333
+    glyph i 278
+    glyph f.alt 320
+    replace f and i with f.alt keeping right
+    replace f.alt and i with f keeping right
+    $ out/ligc compile examples/loop.lig -o loop.lgm
+    ligc: examples/loop.lig:4: "f i" would be replaced forever:
       line 4: "f i" becomes "f.alt i", which leads to "f.alt i"
       line 5: "f.alt i" becomes "f i", which leads to "f i" again
 
 Under each step come the pairs that are replaced before the next one, in the order that they're
 first replaced. Each is given only once in the whole message.
 
-    ligc: gap.lig:4: "f i" would be replaced forever:
+    $ cat examples/gap.lig
+    glyph f 333
+    glyph i 278
+    glyph gap 20
+    replace f and i with gap keeping both
+    replace f and gap with f
+    $ out/ligc compile examples/gap.lig -o gap.lgm
+    ligc: examples/gap.lig:4: "f i" would be replaced forever:
       line 4: "f i" becomes "f gap i", which leads to "f i" again
         on the way, line 5: "f gap" becomes "f"
 
 ## Listing breaks
 
-`set` and `survey` take `--breaks LIST`. A list suits any font, and has the encoding, comments and
-line ends of a source.
+To save typing each break, write patterns in a list, such as [examples/house.brk](examples/house.brk),
+and give `set` or `survey` the option `--breaks LIST`. A list suits any font, and has the encoding,
+comments and line ends of a source.
 
 | Statement | Meaning |
 |-|-|
@@ -121,6 +174,8 @@ a glyph that no replacement makes changes nothing.
 
 ## Surveying a manuscript
 
+`survey` shows how the words of a text would be set, so that you can see which need a break:
+
     $ out/ligc compile examples/face.lig -o face.lgm > /dev/null
     $ out/ligc survey face.lgm examples/book.txt --breaks examples/house.brk
     3 Auf|lage: A u f l a g e = 3246
@@ -152,73 +207,47 @@ Beware of three things, of which the survey gives no sign:
 
 ## What's proved, and what's only tested
 
-The proofs begin once a source has been read as glyphs and rules, a list as patterns, a manuscript
-as words and the names after `--across` as glyphs. They stop before anything is printed, and don't
+A proof covers every input, and a test only those that it tries. The proofs begin once the input has
+been read as rules, patterns, words and glyphs, and they stop before anything is printed. They don't
 rule out a panic or running out of memory.
 
-Proved:
+### Proved
 - **Shapes.** A word with no break gets the shapes that come of making one replacement at a time,
-  from left to right. In any word, each shape has its width from the table, and its kern with the
-  next shape.
-- **Breaks.** A word is split at just the breaks that you typed and those that the list decides, in
-  any font and with any escapes, so no `join` removes one of yours. It's shown with just those
-  breaks. Without `--across`, each part gets just the shapes that it would get alone.
-- **Named shapes.** A replacement is made across a break just if `--across` names its shape and it
-  keeps at least one letter. The two sides never join into one shape. If no such replacement exists,
-  the names change nothing, and a word with no break is set the same whatever is named.
-- **Listed breaks.** A list breaks a word wherever a matching `break` has a `|`, unless the longest
-  patterns that match with a `|` there are all `join`s. It breaks it nowhere else. The order of its
-  patterns makes no difference, and nor do repeats. Which characters are alphabetic, and which
-  differ only in case, is only tested.
-- **The survey.** It lists a word just if the font has all of its letters, and a replacement for two
-  that are next to each other. Each gets the first line that `set` makes for it with the same list
-  and named shapes.
-- **Loops.** Replacements are accepted just if every pair is finished within the limit. (That the
-  limit is 1,000,000 replacements is only tested.) That check always ends, and so does setting any
-  word with accepted rules, from a source or a file, with any named shapes. A loop that's found is
-  real: each pair leads to the next, and none would ever be finished. Every pair that's replaced in
-  going round it is among its steps or their pairs on the way. (That those pairs are all replaced,
-  and come once each and in the right place, is only tested.) A pair that's only said to take too
-  long would be finished in the end.
-- **Shared lists.** Looking up a pair gives just the replacement and the kern that were written for
-  it, and none if there were none. Once a source has been read, it's only refused if a pair is
-  written twice or isn't finished in time.
-- **Widths.** No compiled width is further from the one you wrote than the largest error, and unless
-  that is 0, one is exactly that far. The table is within its size, and no table of that many
-  whole-unit widths has a smaller largest error. Widths that share an entry get the middle of their
-  range, and one that has an entry to itself is exact. No width is changed unless the table has all
-  the entries that you allowed it.
-- **The file.** The bytes that `compile` saves are accepted, and read as the names, widths,
-  replacements and kerns that were compiled. This assumes that a name's spelling reads back, which
-  is only tested, though on every letter that there is. A file whose checksum doesn't match is never
-  accepted.
-- **Your files.** Only `compile` changes a file, and only after the rules have compiled and it has
+  from left to right. In any word, each shape has its width from the table, and its kern.
+- **Breaks.** A word is split and shown with just the breaks that you typed and those that the
+  patterns decide, in any order. Without `--across`, each part gets the shapes it would get alone.
+- **Named shapes.** A replacement is made at a break just if its shape is named and it keeps a
+  letter. The two sides never join into one shape.
+- **The survey.** It lists just the words that the font can set and that have two neighboring
+  letters with a replacement, each with the line that `set` makes for it.
+- **Rules.** A pair gets just the replacement and the kern that you wrote for it. Rules are refused
+  just if they give a pair two of either, or don't finish some pair within the limit.
+- **Loops.** Checking for loops always ends, and so does making a word's shapes. A loop that's found
+  is real, and leaves out no pair that it replaces. A pair that's said to take too long would end.
+- **Widths.** The largest error is exact, and no table of the allowed size has a smaller one. Widths
+  that share an entry get the middle of their range, and none changes unless the table is full.
+- **The file.** It reads back as the font that was compiled, provided that each name's spelling
+  does. A file with a wrong checksum is never accepted.
+- **Your files.** Only `compile` changes a file, and only once the rules have compiled and it has
   seen that the file isn't their source.
 
-Only tested:
-- Reading a source, passing each command's steps from one to the next, and all that's printed:
-  shapes, gaps, totals, the largest error, and a loop's steps and line numbers. The whole command is
-  compared with a plain model ([src/commands/model.tests](src/commands/model.tests)), on generated sources whose rules
-  have groups of up to four of seven glyphs, with no shapes named, some and all.
-- Finding the glyph for each name after `--across`, and the order in which faults are reported.
-- Reading a list, finding a manuscript's words, and the survey's counts, order and missing letters.
-  `set --breaks` and `survey` are compared with a second model
-  ([src/commands/list_model.tests](src/commands/list_model.tests)), on generated lists of up to 12 short patterns.
-- Several lists act as one list of all their patterns. That's tried on up to four generated lists.
-- A book of 500,000 different words is surveyed with 50,000 patterns, which takes about a second.
-  That time grows with the number of `|` in all the matches.
-- A pair that's written twice is always refused, and glyphs with the same instructions share a list.
-- The mistake that's reported is a source's earliest, and comes before any loop.
-- The bytes are the ones that FORMAT.md describes.
-- Decompiling a compiled file and compiling it again gives the same bytes. For a file that another
-  program laid out, it gives a font that sets words the same, and `decompile` fails just if the
-  bytes would differ.
-- A file that's cut short, has a bit flipped or has malformed tables is refused.
-- A loop in a metrics file is shown as it would be in a source, less the line numbers.
-- Checking for loops takes little memory, however many pairs share a list.
-- A crash or a failing disk never leaves half of a metrics file.
+### Only tested
+- **Reading.** Tests cover how sources, lists, manuscripts and names are read, including which
+  characters are alphabetic or differ only in case, and that every letter's spelling reads back.
+- **Whole commands.** All that's printed, the survey's counts and order, and the use of several
+  lists are tested by running the command. On small generated inputs, it's compared with plain
+  models of [fonts](src/commands/model.tests) and of [lists](src/commands/list_model.tests).
+- **Refusals.** The earliest fault is the one reported. The limit is 1,000,000 replacements. A loop,
+  in a source or a file, shows only pairs that are replaced, once each and in the right place.
+- **The file.** Its bytes follow FORMAT.md, with equal instruction lists shared. Decompiling and
+  compiling gives the same font, and the same bytes unless `decompile` says otherwise. A file that's
+  cut short, has a bit flipped or is malformed is refused, and a crash never leaves half of one.
+- **Size.** Checking for loops takes little memory, however many pairs share a list. A book of
+  500,000 different words is surveyed with 50,000 patterns in about a second, though that time
+  grows with the number of `|` in all the matches.
 
-Checked at run time:
-- A file's checksum, tables and loops, each time that it's read.
-- That a file is laid out as `compile` would do it, each time that it's decompiled.
-- That some glyph uses each entry of the width table, each time that one is compiled.
+### Checked on every run
+Reading a file checks its checksum, tables and loops. `decompile` also checks that it's laid out as
+`compile` would do it, and `compile` checks that some glyph uses each entry of the width table.
+
+To run the proofs and the tests, use `stet prove --thorough` and `stet test --thorough --scripts`.

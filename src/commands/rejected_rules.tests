@@ -4,14 +4,10 @@ import ../hand_made { Layout }
 import ../main { with_font }
 import ../test_fonts { press }
 
+const loop_rules: Str = embed "../../examples/loop.lig"
+const gap_rules: Str = embed "../../examples/gap.lig"
+
 test "a loop is shown, and the old file is kept" with scenarios {
-  rules = """
-    glyph f 333
-    glyph i 278
-    glyph f.alt 320
-    replace f and i with f.alt keeping right
-    replace f.alt and i with f keeping right
-    """
   stderr = """
     ligc: loop.lig:4: "f i" would be replaced forever:
       line 4: "f i" becomes "f.alt i", which leads to "f.alt i"
@@ -19,7 +15,7 @@ test "a loop is shown, and the old file is kept" with scenarios {
 
     """
   with_font("press", press, () => {
-    write_file("loop.lig", rules)
+    write_file("loop.lig", loop_rules)
     before = read_file_bytes("press.lgm")
     expect run_command("compile loop.lig -o press.lgm") == CommandResult { exit_code: 1, stderr }
     expect read_file_bytes("press.lgm") == before
@@ -54,13 +50,6 @@ test "a loop in a metrics file is shown too" with scenarios {
 }
 
 test "a loop is shown with the rule that closes it" with scenarios {
-  rules = """
-    glyph f 333
-    glyph i 278
-    glyph gap 20
-    replace f and i with gap keeping both
-    replace f and gap with f
-    """
   stderr = """
     ligc: gap.lig:4: "f i" would be replaced forever:
       line 4: "f i" becomes "f gap i", which leads to "f i" again
@@ -68,7 +57,7 @@ test "a loop is shown with the rule that closes it" with scenarios {
 
     """
   with_font("press", press, () => {
-    write_file("gap.lig", rules)
+    write_file("gap.lig", gap_rules)
     expect run_command("compile gap.lig -o gap.lgm") == CommandResult { exit_code: 1, stderr }
   })
 }
