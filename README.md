@@ -60,8 +60,8 @@ says that they would compile to different bytes, and exits with 1.
 
 ## Writing rules
 
-A file of rules is called a *source*. It is UTF-8 text, with one statement on each line. `//` begins a
-comment, and measurements are whole font units. [examples/press.lig](examples/press.lig) has every
+A file of rules is called a *source*. It is UTF-8 text, with one statement on each line. `//` begins
+a comment, and measurements are whole font units. [examples/press.lig](examples/press.lig) has every
 kind of statement.
 
 | Statement | Meaning |
@@ -129,7 +129,7 @@ first replaced. Each is given only once in the whole message.
 
 ## Listing breaks
 
-To save typing each break, write patterns in a list, such as [examples/house.brk](examples/house.brk),
+To save typing each break, write patterns in a list like [examples/house.brk](examples/house.brk),
 and give `set` or `survey` the option `--breaks LIST`. A list suits any font, and has the encoding,
 comments and line ends of a source.
 
@@ -220,8 +220,8 @@ rule out a panic or running out of memory.
   letter. The two sides never join into one shape.
 - **The survey.** It lists just the words that the font can set and that have two neighboring
   letters with a replacement, each with the line that `set` makes for it.
-- **Rules.** A pair gets just the replacement and the kern that you wrote for it. Rules are refused
-  just if they give a pair two of either, or don't finish some pair within the limit.
+- **Rules.** A pair gets just the replacement and the kern that you wrote for it. Once they've been
+  read, rules are refused just if they give a pair two of either, or take too many replacements.
 - **Loops.** Checking for loops always ends, and so does making a word's shapes. A loop that's found
   is real, and leaves out no pair that it replaces. A pair that's said to take too long would end.
 - **Widths.** The largest error is exact, and no table of the allowed size has a smaller one. Widths
@@ -237,8 +237,8 @@ rule out a panic or running out of memory.
 - **Whole commands.** All that's printed, the survey's counts and order, and the use of several
   lists are tested by running the command. On small generated inputs, it's compared with plain
   models of [fonts](src/commands/model.tests) and of [lists](src/commands/list_model.tests).
-- **Refusals.** The earliest fault is the one reported. The limit is 1,000,000 replacements. A loop,
-  in a source or a file, shows only pairs that are replaced, once each and in the right place.
+- **Refusals.** The earliest fault is the one reported. A pair may take 1,000,000 replacements. A
+  loop, in a source or a file, shows only pairs that are replaced, once each and in the right place.
 - **The file.** Its bytes follow FORMAT.md, with equal instruction lists shared. Decompiling and
   compiling gives the same font, and the same bytes unless `decompile` says otherwise. A file that's
   cut short, has a bit flipped or is malformed is refused, and a crash never leaves half of one.

@@ -1,7 +1,8 @@
 // Checks that every pair is finished within the limit.
 part of replacements
 
-pub const max_replacements = 1_000_000  // for one pair; this limit is the owner's
+// The most that one pair may take. The owner chose this limit.
+pub const max_replacements = 1_000_000
 
 // Why replacements were rejected.
 pub type Endless =

@@ -112,7 +112,7 @@ pub spec fn never_ends(by_pair: PairTable<Replacement>, pair: Pair) -> Bool {
   every replaced: Count { not ends_within(by_pair, pair, replaced.count) }
 }
 
-// Whether the steps name every pair that's ever replaced, once one of them has been.
+// Whether the steps show every pair that's ever replaced, once one of them has been.
 pub spec fn shows_all(by_pair: PairTable<Replacement>, steps: [LoopStep]) -> Bool {
   every step in steps {
     every later: Pair {
